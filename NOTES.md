@@ -1,0 +1,13 @@
+# Notes
+
+## Open questions
+- The spec gives no sizes. I took 2 to 6 discs, 2 to 6 rings, 4 to 24 spokes and numbers from 0 to 99, since the largest such toy just fits a sheet with cells that can be read and cut, and all its settings can still be tried. Is a larger toy wanted?
+- I read "the same range" as the range that the numbers are drawn from. A decoy may then be larger than every real number that happened to be drawn. Forbidding that would tell a visitor that the toy's largest number is real.
+
+## Rules that must always hold
+1. The answer works: in that setting, every spoke adds up to the target.
+2. No other setting does, apart from turning the whole toy.
+3. Each disc stays in one piece when I cut it out.
+4. I can't tell a decoy by its size.
+5. The toy that I print and pin together is the one that was checked, and the answer sheet shows that toy.
+6. The sheets that I hand to a visitor don't give the answer away.
