@@ -1,0 +1,125 @@
+// The shape of one disc: a solid hub, and rings of cells that are either paper or cut away.
+import ./grid { SpokeCount, max_rings, max_spokes, step }
+
+// How many rings a disc has. Upper discs have fewer than the toy, so that each can be gripped.
+pub type Reach = Int where 1 <= it <= max_rings
+
+// A shape that may not have been checked yet.
+data Draft { reach: Reach, spokes: SpokeCount, is_cut: [[Bool; max_spokes]; max_rings] }
+
+// The hub counts as ring -1.
+fn Draft.has_paper(self, ring: Int, spoke: Int) -> Bool {
+  require 0 <= spoke < @spokes
+
+  ring < 0 or (ring < @reach and not @is_cut[ring][spoke])
+}
+
+// Whether this cell and the one on its inner side are both paper.
+fn Draft.is_supported(self, ring: Int, spoke: Int) -> Bool {
+  require 0 <= ring, 0 <= spoke < @spokes
+
+  @has_paper(ring, spoke) and @has_paper(ring - 1, spoke)
+}
+
+// Whether this cell is paper with no support, either its own or a neighbor's. That rules out loose
+// pieces, and also long arms that would snag and tear as the disc turns.
+fn Draft.dangles(self, ring: Int, spoke: Int) -> Bool {
+  require 0 <= ring, 0 <= spoke < @spokes
+
+  @has_paper(ring, spoke)
+    and not @is_supported(ring, spoke)
+    and not @is_supported(ring, step(spoke, -1, @spokes))
+    and not @is_supported(ring, step(spoke, 1, @spokes))
+}
+
+// Whether two cuts meet in a point, which nobody could cut cleanly, at this cell's inner clockwise
+// corner.
+fn Draft.is_pinched(self, ring: Int, spoke: Int) -> Bool {
+  require 0 <= ring, 0 <= spoke < @spokes
+
+  next = step(spoke, 1, @spokes)
+  here = @has_paper(ring, spoke)
+  @has_paper(ring - 1, next) == here
+    and @has_paper(ring, next) != here
+    and @has_paper(ring - 1, spoke) != here
+}
+
+spec fn is_sturdy(draft: Draft) -> Bool {
+  every ring in 0..draft.reach {
+    every spoke in 0..draft.spokes {
+      not draft.dangles(ring, spoke) and not draft.is_pinched(ring, spoke)
+    }
+  }
+}
+
+fn Draft.has_weak_spot(self) -> Bool {
+  claim result == not is_sturdy(self)
+
+  for ring in 0..@reach {
+    for spoke in 0..@spokes {
+      if @dangles(ring, spoke) or @is_pinched(ring, spoke) { return true }
+    }
+  }
+
+  false
+}
+
+pub type Shape { draft: Draft }
+  claim is_sturdy(@draft)
+
+// Returns a disc with nothing cut from it.
+pub fn whole(reach: Reach, spokes: SpokeCount) -> Shape {
+  Shape { draft: Draft { reach, spokes, is_cut: [[false; max_spokes]; max_rings] } }
+}
+
+pub fn Shape.reach(self) -> Reach { @draft.reach }
+pub fn Shape.spokes(self) -> SpokeCount { @draft.spokes }
+
+// The hub counts as ring -1, and there's no paper beyond the disc's reach.
+pub fn Shape.has_paper(self, ring: Int, spoke: Int) -> Bool {
+  require 0 <= spoke < @spokes()
+
+  @draft.has_paper(ring, spoke)
+}
+
+// Cuts a cell away and returns true, unless that would leave a weak spot.
+pub fn Shape.try_cut(edit self, ring: Int, spoke: Int) -> Bool {
+  require 0 <= ring < @reach(), 0 <= spoke < @spokes()
+  claim if result { not @has_paper(ring, spoke) } else { self == old self }
+
+  var draft = @draft
+  draft.is_cut[ring][spoke] = true
+  if draft.has_weak_spot() { return false }
+  @draft = draft
+  true
+}
+
+// Whether one can walk from this cell to the hub in at most `moves` moves, staying on paper and
+// crossing only whole edges.
+pub spec fn joins_hub(shape: Shape, ring: Int, spoke: Int, moves: Int) -> Bool {
+  decreases moves
+
+  if spoke < 0 or spoke >= shape.spokes() or ring >= max_rings { return false }
+  if ring < 0 { return true }
+  if moves <= 0 or not shape.has_paper(ring, spoke) { return false }
+  joins_hub(shape, ring - 1, spoke, moves - 1)
+    or joins_hub(shape, ring, step(spoke, -1, shape.spokes()), moves - 1)
+    or joins_hub(shape, ring, step(spoke, 1, shape.spokes()), moves - 1)
+}
+
+// Every shape stays in one piece when it's cut out.
+pub proof fn is_one_piece(shape: Shape, ring: Int, spoke: Int, moves: Int) {
+  require -1 <= ring < max_rings, 0 <= spoke < shape.spokes(), moves >= 2 * (ring + 1)
+  decreases ring + 1
+  claim if shape.has_paper(ring, spoke) { joins_hub(shape, ring, spoke, moves) }
+
+  if ring >= 0 {
+    spec before = step(spoke, -1, shape.spokes())
+    spec after = step(spoke, 1, shape.spokes())
+    is_one_piece(shape, ring - 1, spoke, moves - 1)
+    is_one_piece(shape, ring - 1, before, moves - 2)
+    is_one_piece(shape, ring - 1, after, moves - 2)
+    prove if shape.draft.is_supported(ring, before) { joins_hub(shape, ring, before, moves - 1) }
+    prove if shape.draft.is_supported(ring, after) { joins_hub(shape, ring, after, moves - 1) }
+  }
+}
