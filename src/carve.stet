@@ -1,0 +1,35 @@
+// Chooses where to cut an upper disc.
+import random { Rng }
+import ./grid { SpokeCount }
+import ./shape { Reach, Shape }
+
+// A notch is open to the disc's edge, so scissors can cut it. A window needs a knife.
+pub type Openings = notches_and_windows | notches_only
+
+// Returns a disc with up to half of each ring cut away.
+pub fn random_shape(edit rng: Rng, reach: Reach, spokes: SpokeCount, openings: Openings) -> Shape {
+  var carved = shape.whole(reach, spokes)
+
+  // Working inward lets each ring deepen the notches of the one before.
+  for ring in reverse 0..reach {
+    var order = List.filled_by(spokes, spoke => spoke)
+    rng.shuffle(edit order)
+
+    var cuts_left = cuts_wanted(ring, reach, spokes, openings)
+    for spoke in order {
+      if openings is :notches_only and carved.has_paper(ring + 1, spoke) { continue }
+      if cuts_left > 0 and carved.try_cut(ring, spoke) { cuts_left -= 1 }
+    }
+  }
+
+  carved
+}
+
+// With half of a ring cut, a turn hides as many numbers as it reveals. Notches have to thin out
+// toward the hub, or they would all be equally deep.
+fn cuts_wanted(ring: Int, reach: Reach, spokes: SpokeCount, openings: Openings) -> Int {
+  match openings {
+    :notches_and_windows => spokes / 2
+    :notches_only => (spokes / 2 * (ring + 1)).ceil_div(reach)
+  }
+}
