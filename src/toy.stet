@@ -1,0 +1,143 @@
+// A stack of numbered discs, and what it shows as they turn.
+import ./grid { RingCount, SpokeCount, max_rings, max_spokes, step }
+import ./shape { Shape }
+
+// Two digits fit in a cell.
+pub type Number = Int where 0 <= it <= 99
+
+// A number is read as `numbers[ring][spoke]`, and counts only where the shape has paper.
+pub data Disc { shape: Shape, numbers: [[Number; max_spokes]; max_rings] }
+
+// The discs go from the bottom up, and the first of them is the base.
+pub data Toy { rings: RingCount, spokes: SpokeCount, discs: List<Disc> }
+  where not discs.is_empty(), every disc in discs { disc.shape.spokes() == spokes }
+
+// A setting says how many spokes clockwise each disc is turned from the way it's printed.
+pub spec fn is_setting(toy: Toy, setting: [Int]) -> Bool {
+  setting.size == toy.discs.size and every turn in setting { 0 <= turn < toy.spokes }
+}
+
+// Returns the disc's own spoke that lies on this spoke of the table.
+spec fn spoke_under(toy: Toy, turn: Int, spoke: Int) -> Int {
+  claim 0 <= result < toy.spokes
+
+  (spoke - turn).floor_mod(toy.spokes)
+}
+
+// Returns the number that's seen at a place on the table, looking down from the disc `top`.
+spec fn number_seen(toy: Toy, setting: [Int], top: Int, ring: Int, spoke: Int) -> Int {
+  decreases top
+
+  if top < 0 or top >= min(toy.discs.size, setting.size) or ring < 0 or ring >= toy.rings {
+    return 0
+  }
+
+  disc = toy.discs[top]
+  own_spoke = spoke_under(toy, setting[top], spoke)
+  if top == 0 or disc.shape.has_paper(ring, own_spoke) { return disc.numbers[ring][own_spoke] }
+  number_seen(toy, setting, top - 1, ring, spoke)
+}
+
+spec fn spoke_sum(toy: Toy, setting: [Int], spoke: Int) -> Int {
+  range_list(0, toy.rings).sum(ring => number_seen(toy, setting, toy.discs.size - 1, ring, spoke))
+}
+
+// The rule of the puzzle.
+pub spec fn solves(toy: Toy, setting: [Int], target: Int) -> Bool {
+  is_setting(toy, setting)
+    and every spoke in 0..toy.spokes { spoke_sum(toy, setting, spoke) == target }
+}
+
+// A cell of one disc, whose spoke is counted as the disc is printed.
+pub data Cell { disc: Int, ring: Int, spoke: Int }
+
+pub fn Toy.number(self, cell: Cell) -> Number { @discs[cell.disc].numbers[cell.ring][cell.spoke] }
+
+// Returns the cell that's seen from above at this place on the table.
+pub fn Toy.cell_seen(self, setting: [Int], ring: Int, spoke: Int) -> Cell {
+  require 0 <= ring < @rings, 0 <= spoke < @spokes
+  claim if is_setting(self, setting) {
+    @number(result) == number_seen(self, setting, @discs.size - 1, ring, spoke)
+  }
+
+  for disc in reverse 1..@discs.size {
+    invariant if is_setting(self, setting) {
+      number_seen(self, setting, disc - 1, ring, spoke)
+        == number_seen(self, setting, @discs.size - 1, ring, spoke)
+    }
+
+    own_spoke = step(spoke, -setting[disc], @spokes)
+    if @discs[disc].shape.has_paper(ring, own_spoke) {
+      return Cell { disc, ring, spoke: own_spoke }
+    }
+  }
+
+  Cell { disc: 0, ring, spoke: step(spoke, -setting[0], @spokes) }
+}
+
+pub fn Toy.total(self, setting: [Int], spoke: Int) -> Int {
+  claim if is_setting(self, setting) { result == spoke_sum(self, setting, spoke) }
+
+  var total = 0
+  for ring in 0..@rings { total += @number(@cell_seen(setting, ring, spoke)) }
+  total
+}
+
+pub fn Toy.is_solved(self, setting: [Int], target: Int) -> Bool {
+  claim if is_setting(self, setting) { result == solves(self, setting, target) }
+
+  for spoke in 0..@spokes {
+    if @total(setting, spoke) != target { return false }
+  }
+
+  true
+}
+
+// Whether `after` is `before` with the whole toy turned `steps` clockwise.
+pub spec fn is_turned(toy: Toy, before: [Int], after: [Int], steps: Int) -> Bool {
+  is_setting(toy, before)
+    and is_setting(toy, after)
+    and -toy.spokes < steps < toy.spokes
+    and every disc in 0..toy.discs.size { after[disc] == step(before[disc], steps, toy.spokes) }
+}
+
+proof fn turning_moves_numbers(
+  toy: Toy,
+  before: [Int],
+  after: [Int],
+  steps: Int,
+  top: Int,
+  ring: Int,
+  spoke: Int,
+) {
+  require is_turned(toy, before, after, steps), top < toy.discs.size, 0 <= spoke < toy.spokes
+  decreases top + 1
+  claim number_seen(toy, after, top, ring, spoke)
+    == number_seen(toy, before, top, ring, step(spoke, -steps, toy.spokes))
+
+  if top >= 0 {
+    turning_moves_numbers(toy, before, after, steps, top - 1, ring, spoke)
+    spec from = step(spoke, -steps, toy.spokes)
+    prove spoke_under(toy, after[top], spoke) == step(spoke, -after[top], toy.spokes)
+    prove spoke_under(toy, before[top], from) == step(from, -before[top], toy.spokes)
+    prove step(spoke, -after[top], toy.spokes) == step(from, -before[top], toy.spokes)
+  }
+}
+
+// Turning the whole toy doesn't unsolve it.
+pub proof fn turning_keeps_solved(toy: Toy, before: [Int], after: [Int], steps: Int, target: Int) {
+  require is_turned(toy, before, after, steps)
+  claim if solves(toy, before, target) { solves(toy, after, target) }
+
+  spec top = toy.discs.size - 1
+  prove every spoke in 0..toy.spokes {
+    spoke_sum(toy, after, spoke) == spoke_sum(toy, before, step(spoke, -steps, toy.spokes))
+  } by {
+    prove every ring in 0..toy.rings {
+      number_seen(toy, after, top, ring, spoke)
+        == number_seen(toy, before, top, ring, step(spoke, -steps, toy.spokes))
+    } by {
+      turning_moves_numbers(toy, before, after, steps, top, ring, spoke)
+    }
+  }
+}
