@@ -82,6 +82,18 @@ pub fn Shape.has_paper(self, ring: Int, spoke: Int) -> Bool {
   @draft.has_paper(ring, spoke)
 }
 
+// Returns the ring and the spoke of each cell that's paper.
+pub fn Shape.paper_cells(self) -> List<(Int, Int)> {
+  var cells = List<(Int, Int)>()
+  for ring in 0..@reach() {
+    for spoke in 0..@spokes() {
+      if @has_paper(ring, spoke) { cells.push((ring, spoke)) }
+    }
+  }
+
+  cells
+}
+
 // Cuts a cell away and returns true, unless that would leave a weak spot.
 pub fn Shape.try_cut(edit self, ring: Int, spoke: Int) -> Bool {
   require 0 <= ring < @reach(), 0 <= spoke < @spokes()

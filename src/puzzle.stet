@@ -1,0 +1,127 @@
+// Designs toys at random until one has a single answer.
+import random { Rng }
+import ./carve { Openings }
+import ./grid { SpokeCount, max_rings, max_spokes }
+import ./numbers { Goal, could_be_real }
+import ./search { has_only_answer }
+import ./shape { Reach }
+import ./toy { Cell, Disc, Toy }
+
+// With the most spokes, six discs have eight million settings to check.
+pub const max_discs = 6
+pub type DiscCount = Int where 2 <= it <= max_discs
+
+// A recipe always gives the same puzzle.
+pub data Recipe { seed: u32, discs: DiscCount, spokes: SpokeCount, goal: Goal, openings: Openings }
+
+spec fn has_sizes(made: Toy, recipe: Recipe) -> Bool {
+  made.discs.size == recipe.discs
+    and made.rings == recipe.goal.rings
+    and made.spokes == recipe.spokes
+}
+
+spec fn blends_in(disc: Disc, goal: Goal) -> Bool {
+  every ring in 0..max_rings {
+    every spoke in 0..max_spokes { could_be_real(goal, disc.numbers[ring][spoke]) }
+  }
+}
+
+pub type Puzzle {
+  pub readonly recipe: Recipe,
+  pub readonly toy: Toy,
+  pub readonly answer: List<Int>,
+}
+  claim has_sizes(@toy, @recipe)
+  claim has_only_answer(@toy, @recipe.goal.target, @answer)
+  claim every disc in @toy.discs { blends_in(disc, @recipe.goal) }
+  // Stacking the discs the way up that they're printed doesn't solve it.
+  claim not toy.solves(@toy, List.filled(@toy.discs.size, 0), @recipe.goal.target)
+
+// Some recipes have no puzzle at all, such as many discs with only two sizes of number.
+pub const max_attempts = 2000
+
+// Returns none if no attempt had a single answer.
+pub fn design(recipe: Recipe) -> Puzzle? {
+  claim if result is some(made) { made.recipe == recipe }
+
+  // A design with a second answer is thrown away whole. Mending its decoys would bias their sizes.
+  var rng = random.new(recipe.seed)
+  for _ in 0..max_attempts {
+    var candidate = toy_of_decoys(edit rng, recipe)
+    answer = random_answer(edit rng, recipe)
+    if not uses_every_disc(candidate, answer) { continue }
+    fill_in_answer(edit rng, edit candidate, answer, recipe.goal)
+    if search.check_answer(candidate, recipe.goal.target, answer) {
+      prove not toy.is_turned(candidate, answer, List.filled(recipe.discs, 0), 0) by {
+        prove answer[1] != 0
+      }
+
+      return Puzzle { recipe, toy: candidate, answer }
+    }
+  }
+
+  none
+}
+
+// The base and the disc on it have every ring, and the rest step evenly in toward the hub.
+fn reach_of(disc: Int, recipe: Recipe) -> Reach {
+  require 1 <= disc < recipe.discs
+
+  (recipe.goal.rings * (recipe.discs - disc)).ceil_div(recipe.discs - 1)
+}
+
+fn toy_of_decoys(edit rng: Rng, recipe: Recipe) -> Toy {
+  claim has_sizes(result, recipe)
+  claim every disc in result.discs { blends_in(disc, recipe.goal) }
+
+  var discs = List<Disc>()
+  for disc in 0..recipe.discs {
+    outline = if disc == 0 {
+      shape.whole(recipe.goal.rings, recipe.spokes)
+    } else {
+      carve.random_shape(edit rng, reach_of(disc, recipe), recipe.spokes, recipe.openings)
+    }
+
+    var decoys = [[numbers.decoy(edit rng, recipe.goal); max_spokes]; max_rings]
+    for ring in 0..outline.reach() {
+      for spoke in 0..recipe.spokes { decoys[ring][spoke] = numbers.decoy(edit rng, recipe.goal) }
+    }
+
+    discs.push(Disc { shape: outline, numbers: decoys })
+  }
+
+  Toy { rings: recipe.goal.rings, spokes: recipe.spokes, discs }
+}
+
+// Every disc but the base has to be turned from the way that it's printed.
+fn random_answer(edit rng: Rng, recipe: Recipe) -> List<Int> {
+  claim result.size == recipe.discs and every disc in 1..result.size { result[disc] != 0 }
+
+  var answer: List<Int> = [0]
+  for _ in 1..recipe.discs { answer.push(rng.between(1, recipe.spokes - 1)) }
+  answer
+}
+
+// Whether each disc shows a number in the answer, and each but the top one also hides a decoy.
+fn uses_every_disc(candidate: Toy, answer: [Int]) -> Bool {
+  seen = candidate.cells_seen(answer)
+  for index, disc in candidate.discs {
+    shown = seen.count(cell => cell.disc == index)
+    is_top = index == candidate.discs.size - 1
+    if shown == 0 or (shown == disc.shape.paper_cells().size and not is_top) { return false }
+  }
+
+  true
+}
+
+fn fill_in_answer(edit rng: Rng, edit candidate: Toy, answer: [Int], goal: Goal) {
+  proved require every disc in candidate.discs { blends_in(disc, goal) }
+  claim every disc in candidate.discs { blends_in(disc, goal) }
+
+  for spoke in 0..candidate.spokes {
+    for ring, number in numbers.winning_spoke(edit rng, goal) {
+      cell = candidate.cell_seen(answer, ring, spoke)
+      candidate.discs[cell.disc].numbers[cell.ring][cell.spoke] = number
+    }
+  }
+}

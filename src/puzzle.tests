@@ -1,0 +1,72 @@
+fn usual(seed: u32, target: Int = 20) -> Recipe {
+  goal = Goal { rings: 4, low: 1, high: 9, target }
+  Recipe { seed, discs: 4, spokes: 12, goal, openings: :notches_and_windows }
+}
+
+fn designed(recipe: Recipe) -> Puzzle { design(recipe) else panic("no puzzle") }
+
+// A plain model: lays the discs on the table from the bottom up, and adds what's left in sight.
+fn totals_on_table(made: Toy, setting: [Int]) -> List<Int> {
+  var in_sight = Map<(Int, Int), Int>()
+  for index, disc in made.discs {
+    for (ring, spoke) in disc.shape.paper_cells() {
+      in_sight[(ring, (spoke + setting[index]) % made.spokes)] = disc.numbers[ring][spoke]
+    }
+  }
+
+  var totals = List.filled(made.spokes, 0)
+  for (_, spoke), number in in_sight { totals[spoke] += number }
+  totals
+}
+
+type FewDiscs = Int where 2 <= it <= 3
+type FewSpokes = Int where 4 <= it <= 7
+
+test "of all the settings, only the answer and its whole turns solve it" (
+  seed: u32,
+  discs: FewDiscs,
+  rings: grid.RingCount,
+  spokes: FewSpokes,
+  openings: Openings,
+) {
+  goal = Goal { rings, low: 1, high: 4, target: 2 * rings }
+  made = designed(Recipe { seed, discs, spokes, goal, openings })
+  for code in 0..spokes.pow(discs) {
+    setting = List.filled_by(discs, disc => code / spokes.pow(disc) % spokes)
+    is_answer = setting == made.answer.map(turn => (turn + setting[0]) % spokes)
+    expect totals_on_table(made.toy, setting).all(total => total == goal.target) == is_answer
+  }
+}
+
+test "decoys and real numbers have the same spread of sizes" {
+  target = each(10, 20, 31)
+  var real = List<Int>(), decoys = List<Int>()
+  for seed in 0..100 {
+    made = designed(usual(u32(seed), target))
+    seen = made.toy.cells_seen(made.answer)
+    for index, disc in made.toy.discs {
+      for (ring, spoke) in disc.shape.paper_cells() {
+        edit pile = if seen.has(Cell { disc: index, ring, spoke }) { real } else { decoys }
+        pile.push(disc.numbers[ring][spoke])
+      }
+    }
+  }
+
+  // Each pile has thousands of numbers, so chance moves a share by about one point.
+  for size in 1..=9 {
+    real_share = F64(real.count(number => number == size)) / F64(real.size)
+    decoy_share = F64(decoys.count(number => number == size)) / F64(decoys.size)
+    expect (real_share - decoy_share).abs() < 0.03 and (real_share == 0.0) == (decoy_share == 0.0)
+  }
+}
+
+test "the discs get smaller toward the top" {
+  expect designed(usual(1)).toy.discs.map(disc => Int(disc.shape.reach())) == [4, 4, 3, 2]
+}
+
+test "the seed decides the puzzle" {
+  expect designed(usual(1)) == designed(usual(1))
+  expect designed(usual(1)).toy != designed(usual(2)).toy
+}
+
+test "it gives up when every setting adds up" { expect design(usual(1, target: 4)) is none }
