@@ -1,9 +1,4 @@
-fn usual(seed: u32, target: Int = 20) -> Recipe {
-  goal = Goal { rings: 4, low: 1, high: 9, target }
-  Recipe { seed, discs: 4, spokes: 12, goal, openings: :notches_and_windows }
-}
-
-fn designed(recipe: Recipe) -> Puzzle { design(recipe) else panic("no puzzle") }
+import ./samples { designed, usual }
 
 // A plain model: lays the discs on the table from the bottom up, and adds what's left in sight.
 fn totals_on_table(made: Toy, setting: [Int]) -> List<Int> {

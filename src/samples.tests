@@ -1,5 +1,7 @@
-// Toys for tests, written out by hand.
+// Toys and puzzles for tests.
 import ./grid { RingCount, SpokeCount, max_rings, max_spokes }
+import ./numbers { Goal }
+import ./puzzle { Puzzle, Recipe }
 import ./shape { Reach }
 import ./toy { Disc, Number, Toy }
 
@@ -32,3 +34,10 @@ pub fn toy_of(take discs: List<Disc>) -> Toy {
 pub fn small_toy() -> Toy {
   toy_of([disc_of(["5 1 8 2", "3 6 2 7"]), disc_of(["6 . 3 7", "4 . 9 ."]), disc_of([". 1 . 6"])])
 }
+
+pub fn usual(seed: u32, target: Int = 20) -> Recipe {
+  goal = Goal { rings: 4, low: 1, high: 9, target }
+  Recipe { seed, discs: 4, spokes: 12, goal, openings: :notches_and_windows }
+}
+
+pub fn designed(recipe: Recipe) -> Puzzle { puzzle.design(recipe) else panic("no puzzle") }

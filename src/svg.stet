@@ -1,0 +1,57 @@
+// The little SVG that the sheets need. Lengths are in millimeters, and angles are in degrees
+// clockwise from the top.
+import markup
+
+// A page fits on both A4 and US Letter paper.
+pub const page_width = 210
+pub const page_height = 279
+
+pub fn decimal(value: F64) -> Text {
+  // Adding zero turns a rounded -0 into 0.
+  "{(value * 100.0).round() / 100.0 + 0.0}"
+}
+
+// Returns a point's coordinates, as a path writes them.
+pub fn polar(radius: F64, degrees: F64) -> Text {
+  angle = degrees.to_radians()
+  "{decimal(radius * angle.sin())},{decimal(-radius * angle.cos())}"
+}
+
+pub fn moved(x: Int, y: Int, parts: [Html], scale: F64 = 1.0) -> Html {
+  "<g transform=\"translate({x} {y}) scale({decimal(scale)})\">\n{parts}</g>\n"
+}
+
+pub fn turned(degrees: F64, parts: [Html]) -> Html {
+  "<g transform=\"rotate({decimal(degrees)})\">{parts}</g>\n"
+}
+
+pub table Style | weight: Str | color: Str {
+  plain         | "normal"    | "#222"
+  bold          | "bold"      | "#222"
+  faint         | "normal"    | "#888"
+}
+
+// Returns a line of text, centered on `x = 0` and on `y`.
+pub fn label(text: Str, y: F64, size: F64, style: Style = :plain) -> Html {
+  // Not every program that prints SVG can center text vertically, so the baseline is set here.
+  baseline = decimal(y + 0.36 * size)
+  "<text y=\"{baseline}\" font-size=\"{decimal(size)}\" font-weight=\"{style.weight}\" fill=\"{style.color}\">{text}</text>"
+}
+
+// Returns a whole file. In `parts`, `x = 0` is the middle of the page and `y = 0` is its top.
+pub fn page(title: Str, parts: [Html]) -> Text {
+  picture: Html = """
+    <svg xmlns="http://www.w3.org/2000/svg" width="{page_width}mm" height="{page_height}mm"
+      viewBox="0 0 {page_width} {page_height}" font-family="Helvetica, Arial, sans-serif" text-anchor="middle">
+    <title>{title}</title>
+    <rect width="{page_width}" height="{page_height}" fill="#fff"/>
+    {moved(page_width / 2, 0, parts)}</svg>
+
+    """
+  picture.xml()
+}
+
+expect polar(10.0, 0.0) == "0,-10"
+expect polar(10.0, 90.0) == "10,0"
+expect polar(10.0, 210.0) == "-5,8.66"
+expect polar(10.0, 360.0) == "0,-10"
