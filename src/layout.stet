@@ -1,0 +1,76 @@
+// Shares the discs out among sheets of paper. Lengths are in millimeters, `x` is measured from the
+// middle of the sheet, and `y` from its top.
+
+// This leaves margins for the printer, and room for a heading and a footer.
+const half_width = 95
+const top = 35
+const bottom = 262
+
+// Room for the scissors.
+const gap = 4
+
+pub type Radius = Int where 1 <= it <= half_width
+pub data Place { sheet: Int, x: Int, y: Int, radius: Radius }
+
+spec fn is_on_paper(place: Place) -> Bool {
+  place.x.abs() + place.radius <= half_width
+    and top <= place.y - place.radius
+    and place.y + place.radius <= bottom
+}
+
+fn are_apart(a: Place, b: Place) -> Bool {
+  across = a.x - b.x
+  down = a.y - b.y
+  needed = a.radius + b.radius + gap
+  a.sheet != b.sheet or across * across + down * down >= needed * needed
+}
+
+// Returns a place for each disc. They zigzag down a sheet, since circles pack closer that way.
+pub fn arrange(radii: [Radius]) -> List<Place> {
+  claim result.size == radii.size
+  claim every at, place in result { place.radius == radii[at] and is_on_paper(place) }
+  claim every at, place in result {
+    every earlier in 0..at { are_apart(result[earlier], place) }
+  }
+
+  var places = List<Place>(), sheet = 0
+  for radius in radii {
+    invariant every place in places { place.sheet <= sheet }
+
+    if free_place(places, sheet, radius) is some(place) {
+      places.push(place)
+    } else {
+      sheet += 1
+      places.push(Place { sheet, x: radius - half_width, y: top + radius, radius })
+    }
+  }
+
+  places
+}
+
+fn free_place(taken: [Place], sheet: Int, radius: Radius) -> Place? {
+  claim if result is some(place) {
+    place.sheet == sheet
+      and place.radius == radius
+      and is_on_paper(place)
+      and every other in taken { are_apart(other, place) }
+  }
+
+  goes_left = taken.count(other => other.sheet == sheet) % 2 == 0
+  x = if goes_left { radius - half_width } else { half_width - radius }
+  for y in top + radius..=bottom - radius {
+    place = Place { sheet, x, y, radius }
+    if taken.all(other => are_apart(other, place)) { return place }
+  }
+
+  none
+}
+
+expect arrange([64, 57, 47, 37]).map(place => place.sheet) == [0, 0, 1, 1]
+expect arrange([93, 86, 76]).map(place => place.sheet) == [0, 1, 2]
+expect arrange([40, 40]).map(place => (place.x, place.y)) == [(-55, 75), (55, 75)]
+
+expect not are_apart(
+  Place { sheet: 0, x: 0, y: 0, radius: 24 },
+  Place { sheet: 0, x: 30, y: 40, radius: 24 },
+)
