@@ -45,18 +45,23 @@ fn recipe_of(options: Options) -> Recipe {
   }
 }
 
+const answer_name = "answer.svg"
+
 fn sheet_name(index: Int) -> Text { "discs-{index + 1}.svg" }
 
 // Returns the names of the files. An earlier puzzle's sheets are removed before any is saved, so
-// that the folder never mixes two puzzles.
+// that the folder never mixes two puzzles. The answer goes first and comes last, so it marks a
+// complete set.
 fn save(made: Puzzle, folder: Path) -> List<Text> {
   pages = sheets.disc_sheets(made.toy, made.recipe)
   io.make_folders(folder)
   _lock = io.lock("{folder}/")
+  io.remove("{folder}/{answer_name}")
   for index in 0..puzzle.max_discs { io.remove("{folder}/{sheet_name(index)}") }
 
   for index, page in pages { io.save("{folder}/{sheet_name(index)}", page) }
-  List.filled_by(pages.size, index => sheet_name(index))
+  io.save("{folder}/{answer_name}", sheets.answer_sheet(made))
+  List.filled_by(pages.size, index => sheet_name(index)) + [answer_name]
 }
 
 fn main() -> u8 {

@@ -7,13 +7,14 @@ fn with_tool(scene: fn()) {
 
 fn saved(path: Str) -> Text { read_file(path) else panic("{path} is missing") }
 
-test "it saves the usual puzzle on two sheets" with scenarios {
+test "it saves the usual puzzle on two sheets, with its answer" with scenarios {
   with_tool(() => {
     found = "Puzzle 7: just 1 of 1,728 settings makes 20 on every spoke.\n"
     expect run_command("new/toy --seed 7")
-      == CommandResult { stdout: found + "Saved discs-1.svg, discs-2.svg\n" }
+      == CommandResult { stdout: found + "Saved discs-1.svg, discs-2.svg, answer.svg\n" }
     expect saved("new/toy/discs-1.svg").contains(">Disc 1 of 4<")
     expect saved("new/toy/discs-2.svg").contains(">Disc 4 of 4<")
+    expect saved("new/toy/answer.svg").contains(">The answer to puzzle 7<")
   })
 }
 

@@ -37,6 +37,20 @@ pub type Puzzle {
   // Stacking the discs the way up that they're printed doesn't solve it.
   claim not toy.solves(@toy, List.filled(@toy.discs.size, 0), @recipe.goal.target)
 
+// Returns the cells that are covered in the answer.
+pub fn Puzzle.decoys(self) -> List<Cell> {
+  seen = @toy.cells_seen(@answer)
+  var covered = List<Cell>()
+  for index, disc in @toy.discs {
+    for (ring, spoke) in disc.shape.paper_cells() {
+      cell = Cell { disc: index, ring, spoke }
+      if not seen.has(cell) { covered.push(cell) }
+    }
+  }
+
+  covered
+}
+
 // Some recipes have no puzzle at all, such as many discs with only two sizes of number.
 pub const max_attempts = 2000
 

@@ -2,7 +2,7 @@
 import markup
 import ./drawing
 import ./layout { Radius }
-import ./puzzle { Recipe }
+import ./puzzle { Puzzle, Recipe }
 import ./svg { label }
 import ./toy { Toy }
 
@@ -52,4 +52,58 @@ pub fn disc_sheets(stack: Toy, recipe: Recipe) -> List<Text> {
   }
 
   pages
+}
+
+// Returns the toy as it looks when it's solved, with each spoke's total beyond its end.
+fn solved_toy(made: Puzzle) -> Html {
+  stack = made.toy
+  var discs = List<Html>(), totals = List<Html>()
+  for index, turn in made.answer {
+    angle = drawing.spoke_angle(turn, stack.spokes)
+    discs.push(svg.turned(angle, [drawing.disc(stack, made.recipe, index)]))
+  }
+
+  shown_radius = 70.0
+  for spoke in 0..stack.spokes {
+    total = label("= {stack.total(made.answer, spoke)}", -shown_radius - 4.5, 4.0)
+    totals.push(svg.turned(drawing.spoke_angle(spoke, stack.spokes), [total]))
+  }
+
+  scale = shown_radius / F64(drawing.radius(stack, 0))
+  svg.moved(0, 110, [svg.moved(0, 0, discs, scale)] + totals)
+}
+
+// Returns a row of small discs, each turned as it lies in the answer, with its decoys faded.
+fn discs_taken_apart(made: Puzzle) -> List<Html> {
+  stack = made.toy
+  radii = List.filled_by(stack.discs.size, disc => F64(drawing.radius(stack, disc)))
+  gap = 4.0
+  gaps = gap * F64(radii.size - 1)
+  scale = min((188.0 - gaps) / (2.0 * radii.sum()), 28.0 / radii[0])
+
+  var row = List<Html>(), left = -(scale * radii.sum() + gaps / 2.0)
+  for index, turn in made.answer {
+    picture = drawing.disc(stack, made.recipe, index, faded: made.decoys())
+    caption = if index == 0 { "held still" } else { "{turn} clockwise" }
+    middle = (left + scale * radii[index]).round().to_int() else panic("it's on the page")
+    row.push(svg.moved(middle, 222, [
+      svg.moved(0, 0, [svg.turned(drawing.spoke_angle(turn, stack.spokes), [picture])], scale),
+      label("Disc {index + 1}", 32.0, 3.4, :bold),
+      label(caption, 36.5, 3.0),
+    ]))
+    left += 2.0 * scale * radii[index] + gap
+  }
+
+  row
+}
+
+// This one stays at the stall.
+pub fn answer_sheet(made: Puzzle) -> Text {
+  directions: List<Text> = [
+    "Start with the writing on every hub upright, and turn each disc by the number of spokes given below it.",
+    "The faint numbers on the small discs are the decoys.",
+  ]
+
+  pictures = [solved_toy(made)] + discs_taken_apart(made)
+  sheet("The answer to puzzle {made.recipe.seed}", directions, made.recipe, pictures)
 }
