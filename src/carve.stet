@@ -1,10 +1,13 @@
 // Chooses where to cut an upper disc.
 import random { Rng }
-import ./grid { SpokeCount }
+import ./grid { SpokeCount, step }
 import ./shape { Reach, Shape }
 
 // A notch is open to the disc's edge, so scissors can cut it. A window needs a knife.
 pub type Openings = notches_and_windows | notches_only
+
+// Wider gaps leave a disc lopsided, and hard to get hold of.
+const widest_gap = 2
 
 // Returns a disc with up to half of each ring cut away.
 pub fn random_shape(edit rng: Rng, reach: Reach, spokes: SpokeCount, openings: Openings) -> Shape {
@@ -18,11 +21,25 @@ pub fn random_shape(edit rng: Rng, reach: Reach, spokes: SpokeCount, openings: O
     var cuts_left = cuts_wanted(ring, reach, spokes, openings)
     for spoke in order {
       if openings is :notches_only and carved.has_paper(ring + 1, spoke) { continue }
+      if gap_width_with(carved, ring, spoke) > widest_gap { continue }
       if cuts_left > 0 and carved.try_cut(ring, spoke) { cuts_left -= 1 }
     }
   }
 
   carved
+}
+
+// Returns how many cells wide the gap at this place would be, if this cell were cut too.
+fn gap_width_with(carved: Shape, ring: Int, spoke: Int) -> Int {
+  var width = 1
+  for direction in [-1, 1] {
+    for distance in 1..carved.spokes() {
+      if carved.has_paper(ring, step(spoke, direction * distance, carved.spokes())) { break }
+      width += 1
+    }
+  }
+
+  width
 }
 
 // With half of a ring cut, a turn hides as many numbers as it reveals. Notches have to thin out

@@ -52,3 +52,18 @@ test "without windows, scissors reach every cut" (seed: u32, reach: Reach, spoke
     }
   }
 }
+
+test "no gap is three cells wide" (
+  seed: u32,
+  reach: Reach,
+  spokes: SpokeCount,
+  openings: Openings,
+) {
+  var rng = random.new(seed)
+  carved = random_shape(edit rng, reach, spokes, openings)
+  for ring in 0..reach {
+    for spoke in 0..spokes {
+      expect [0, 1, 2].any(offset => carved.has_paper(ring, (spoke + offset) % spokes))
+    }
+  }
+}
