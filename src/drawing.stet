@@ -48,15 +48,14 @@ fn closed_path(corners: [Corner], spokes: SpokeCount) -> Text {
   path + "Z"
 }
 
-fn paper(stack: Toy, disc: Int) -> Html {
-  color = colors[disc]
+fn cut_path(stack: Toy, disc: Int) -> Text {
   if disc == 0 {
-    return "<circle class=\"cut\" r=\"{radius(stack, 0)}\" fill=\"{color}\" stroke=\"#222\" stroke-width=\"0.5\"/>\n"
+    r = radius(stack, 0)
+    return "M0,{-r}A{r},{r} 0 0 1 0,{r}A{r},{r} 0 0 1 0,{-r}Z"
   }
 
   lines = outline.cut_lines(stack.discs[disc].shape)
-  path = lines.map(line => closed_path(line, stack.spokes)).join("")
-  "<path class=\"cut\" d=\"{path}\" fill=\"{color}\" stroke=\"#222\" stroke-width=\"0.5\" stroke-linejoin=\"round\"/>\n"
+  lines.map(line => closed_path(line, stack.spokes)).join("")
 }
 
 // Returns white lines between the cells, so that nobody takes them for lines to cut.
@@ -83,7 +82,7 @@ fn cell_borders(cut_out: Shape, has_rim: Bool) -> Html {
     }
   }
 
-  "<path d=\"{path}\" fill=\"none\" stroke=\"#fff\" stroke-width=\"0.4\"/>\n"
+  "<path d=\"{path}\" fill=\"none\" stroke=\"#fff\" stroke-width=\"0.4\"/>"
 }
 
 // Whether a number would read as a different one from across the table.
@@ -91,10 +90,11 @@ fn needs_underline(number: Number) -> Bool { number is 6 | 9 | 66 | 68 | 86 | 89
 
 fn number_label(number: Number, cell: Cell, spokes: SpokeCount, style: svg.Style) -> Html {
   y = -F64(ring_radius(cell.ring, spokes) + ring_width / 2)
-  var parts: List<Html> = [label("{number}", y, 5.5, style)]
+  size = if spokes <= 14 { 5.5 } else { 4.6 }  // Two digits have to clear the scissors.
+  var parts: List<Html> = [label("{number}", y, size, style)]
   if needs_underline(number) {
     parts.push(
-      "<path d=\"M-1.5,{decimal(y + 2.9)}h3\" stroke=\"{style.color}\" stroke-width=\"0.4\"/>"
+      "<path d=\"M-1.5,{decimal(y + 0.53 * size)}h3\" stroke=\"{style.color}\" stroke-width=\"0.4\"/>"
     )
   }
 
@@ -103,21 +103,22 @@ fn number_label(number: Number, cell: Cell, spokes: SpokeCount, style: svg.Style
 
 // Letters are placed one by one, since some programs don't draw text on a path.
 fn curved_label(text: Str, radius_at: F64, middle: F64) -> List<Html> {
-  pitch = (3.6 / radius_at).to_degrees()
+  pitch = (3.2 / radius_at).to_degrees()
   first = middle - pitch * F64(text.size - 1) / 2.0
   var letters = List<Html>()
   for at, letter in text.char_list() {
     if letter.is_space() { continue }
-    letters.push(turned(first + pitch * F64(at), [label("{letter}", -radius_at, 4.0, :bold)]))
+    letters.push(turned(first + pitch * F64(at), [label("{letter}", -radius_at, 4.6, :bold)]))
   }
 
   letters
 }
 
-fn rim_lettering(stack: Toy, recipe: Recipe) -> List<Html> {
+fn rim_lettering(stack: Toy, recipe: Recipe) -> Html {
   middle = F64(radius(stack, 0)) - F64(rim_width) / 2.0
-  curved_label("TURN THE NUMBER RINGS", middle, 0.0)
+  letters = curved_label("TURN THE NUMBER RINGS", middle, 0.0)
     + curved_label("MAKE EVERY SPOKE ADD UP TO {recipe.goal.target}", middle, 180.0)
+  "<g font-family=\"monospace\">{letters}</g>"
 }
 
 // Only the top disc's hub stays in sight, so it repeats the rule.
@@ -146,11 +147,16 @@ pub fn disc(stack: Toy, recipe: Recipe, index: Int, faded: [Cell] = []) -> Html 
   }
 
   var lettering = hub(index, recipe)
-  if index == 0 { lettering.append(rim_lettering(stack, recipe)) }
+  if index == 0 { lettering.push(rim_lettering(stack, recipe)) }
 
+  // The line to cut goes over the cells' borders, which would otherwise nick it.
+  path = cut_path(stack, index)
   """
     <g class="disc">
-    {paper(stack, index)}{cell_borders(cut_out, index == 0)}<g class="numbers">
+    <path d="{path}" fill="{colors[index]}"/>
+    {cell_borders(cut_out, index == 0)}
+    <path class="cut" d="{path}" fill="none" stroke="#222" stroke-width="0.5" stroke-linejoin="round"/>
+    <g class="numbers">
     {numbers}</g>
     {lettering}</g>
 

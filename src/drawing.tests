@@ -5,7 +5,7 @@ test "a notch is cut down to the hub, between the spokes" {
   notch = "M12.02,-12.02A17,17 0 0 1 12.02,12.02L19.09,19.09"
   rest =
     "A27,27 0 0 1 -19.09,19.09A27,27 0 0 1 -19.09,-19.09A27,27 0 0 1 19.09,-19.09L12.02,-12.02Z"
-  expect paper(stack, 1).text().contains("d=\"{notch}{rest}\"")
+  expect cut_path(stack, 1) == "{notch}{rest}"
 }
 
 test "6 and 9 are underlined, and 8 isn't" {

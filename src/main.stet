@@ -11,14 +11,14 @@ import ./toy { Number }
 // Designs a cut-out wheel puzzle, and saves its sheets in FOLDER as SVG.
 data Options {
   folder: cli.File,
-  seed: u32?,               // the puzzle's number, which is random unless it's given
-  discs: DiscCount = 4,     // how many discs are stacked, from 2 to 6
-  rings: RingCount = 4,     // how many numbers a spoke has, from 2 to 6
-  spokes: SpokeCount = 12,  // how many spokes there are, from 4 to 24
-  low: Number = 1,          // the smallest number, at least 0
-  high: Number = 9,         // the largest number, at most 99
-  target: Int?,             // what each spoke adds up to, by default the middle of what it can
-  no_windows: Bool,         // cut only notches, which scissors can reach from the edge
+  seed: u32?,  // the puzzle's number, which is random unless it's given
+  discs: DiscCount = 4,  // how many discs are stacked
+  rings: RingCount = 4,  // how many numbers a spoke has
+  spokes: SpokeCount = 12,  // how many spokes there are
+  low: Number = 1,  // the smallest number
+  high: Number = 9,  // the largest number
+  target: Int?,  // what each spoke adds up to, by default midway between the least and the most
+  no_windows: Bool,  // cut only notches, which scissors can reach from the edge
 } where low < high, "--low has to be below --high"
 
 Options is cli.Cli { folder as "FOLDER" }
