@@ -11,3 +11,13 @@
 4. I can't tell a decoy by its size.
 5. The toy that I print and pin together is the one that was checked, and the answer sheet shows that toy.
 6. The sheets that I hand to a visitor don't give the answer away.
+
+## Other rules
+- A target that only equal numbers could make is refused, since every setting would then win.
+- After 2,000 designs without a single answer, it gives up and leaves the folder as it was.
+- Disc 2 has every ring, and the discs above it get evenly smaller, so that each can be gripped.
+- Every ring of an upper disc has a gap, so each number can be brought into sight. At most half of a ring is cut, no gap is over two cells wide, and paper overhangs a gap by at most one cell.
+- In the answer, every disc shows a number, every disc but the top one hides a decoy, and every disc but the base is turned from the way that it's printed.
+- Numbers that would read as others upside down, such as 6 and 9, are underlined.
+- Saving removes `answer.svg` and `discs-1.svg` to `discs-6.svg`, and no other file. The answer is saved last, so a folder without it holds an unfinished set.
+- Anyone who has the program can get the answer from a sheet's footer. That's how the stall replaces a lost one.
