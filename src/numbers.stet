@@ -24,7 +24,6 @@ pub fn winning_spoke(edit rng: Rng, goal: Goal) -> List<Number> {
     invariant spoke.size <= goal.rings and spoke.sum() + left == goal.target
     invariant (goal.rings - spoke.size) * goal.low <= left <= (goal.rings - spoke.size) * goal.high
     invariant spoke.size * goal.low <= goal.target - left <= spoke.size * goal.high
-    invariant every number in spoke { could_be_real(goal, number) }
 
     after = goal.rings - spoke.size - 1
     number =

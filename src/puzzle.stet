@@ -66,10 +66,6 @@ pub fn design(recipe: Recipe) -> Puzzle? {
     if not uses_every_disc(candidate, answer) { continue }
     fill_in_answer(edit rng, edit candidate, answer, recipe.goal)
     if search.check_answer(candidate, recipe.goal.target, answer) {
-      prove not toy.is_turned(candidate, answer, List.filled(recipe.discs, 0), 0) by {
-        prove answer[1] != 0
-      }
-
       return Puzzle { recipe, toy: candidate, answer }
     }
   }

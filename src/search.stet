@@ -48,7 +48,6 @@ fn finds_rival(toy: Toy, target: Int, answer: [Int], edit setting: [Int], disc: 
 
   if disc == setting.size { return toy.is_solved(setting, target) and setting != answer }
   for turn in 0..toy.spokes {
-    invariant setting[..disc] == (old setting)[..disc]
     invariant every other: List<Int> {
       if is_rival(toy, target, answer, other) and other[..disc] == setting[..disc] {
         other[disc] >= turn
@@ -73,7 +72,8 @@ proof fn holding_the_base_misses_nothing(toy: Toy, target: Int, answer: [Int], s
   if is_setting(toy, setting) {
     spec turned_back = setting.map(turn => (turn - setting[0]).floor_mod(toy.spokes))
     turning_keeps_solved(toy, setting, turned_back, -setting[0], target)
-    prove not is_rival(toy, target, answer, turned_back)
+
+    // The other way around, each turn of the answer is a solution.
     if is_turned(toy, answer, setting, setting[0]) {
       turning_keeps_solved(toy, answer, setting, setting[0], target)
     }

@@ -131,7 +131,5 @@ pub proof fn is_one_piece(shape: Shape, ring: Int, spoke: Int, moves: Int) {
     is_one_piece(shape, ring - 1, spoke, moves - 1)
     is_one_piece(shape, ring - 1, before, moves - 2)
     is_one_piece(shape, ring - 1, after, moves - 2)
-    prove if shape.draft.is_supported(ring, before) { joins_hub(shape, ring, before, moves - 1) }
-    prove if shape.draft.is_supported(ring, after) { joins_hub(shape, ring, after, moves - 1) }
   }
 }

@@ -127,8 +127,6 @@ proof fn turning_moves_numbers(
   if top >= 0 {
     turning_moves_numbers(toy, before, after, steps, top - 1, ring, spoke)
     spec from = step(spoke, -steps, toy.spokes)
-    prove spoke_under(toy, after[top], spoke) == step(spoke, -after[top], toy.spokes)
-    prove spoke_under(toy, before[top], from) == step(from, -before[top], toy.spokes)
     prove step(spoke, -after[top], toy.spokes) == step(from, -before[top], toy.spokes)
   }
 }
