@@ -18,7 +18,15 @@ spec fn is_on_paper(place: Place) -> Bool {
     and place.y + place.radius <= bottom
 }
 
+spec fn overlap(a: Place, b: Place) -> Bool {
+  a.sheet == b.sheet
+    and (a.x - b.x) * (a.x - b.x) + (a.y - b.y) * (a.y - b.y)
+      <= (a.radius + b.radius) * (a.radius + b.radius)
+}
+
 fn are_apart(a: Place, b: Place) -> Bool {
+  claim if result { not overlap(a, b) }
+
   across = a.x - b.x
   down = a.y - b.y
   needed = a.radius + b.radius + gap
@@ -30,7 +38,7 @@ pub fn arrange(radii: [Radius]) -> List<Place> {
   claim result.size == radii.size
   claim every at, place in result { place.radius == radii[at] and is_on_paper(place) }
   claim every at, place in result {
-    every earlier in 0..at { are_apart(result[earlier], place) }
+    every earlier in 0..at { not overlap(result[earlier], place) }
   }
 
   var places = List<Place>(), sheet = 0
@@ -53,7 +61,7 @@ fn free_place(taken: [Place], sheet: Int, radius: Radius) -> Place? {
     place.sheet == sheet
       and place.radius == radius
       and is_on_paper(place)
-      and every other in taken { are_apart(other, place) }
+      and every other in taken { not overlap(other, place) }
   }
 
   goes_left = taken.count(other => other.sheet == sheet) % 2 == 0

@@ -4,7 +4,7 @@ import ./carve { Openings }
 import ./grid { SpokeCount, max_rings, max_spokes }
 import ./numbers { Goal, could_be_real }
 import ./search { has_only_answer }
-import ./shape { Reach }
+import ./shape { Reach, Shape }
 import ./toy { Cell, Disc, Toy }
 
 // With the most spokes, six discs have eight million settings to check.
@@ -20,6 +20,11 @@ spec fn has_sizes(made: Toy, recipe: Recipe) -> Bool {
     and made.spokes == recipe.spokes
 }
 
+// Whatever the upper discs uncover, there's paper under it.
+spec fn has_whole_base(made: Toy) -> Bool {
+  made.discs[0].shape == shape.whole(made.rings, made.spokes)
+}
+
 spec fn blends_in(disc: Disc, goal: Goal) -> Bool {
   every ring in 0..max_rings {
     every spoke in 0..max_spokes { could_be_real(goal, disc.numbers[ring][spoke]) }
@@ -31,7 +36,7 @@ pub type Puzzle {
   pub readonly toy: Toy,
   pub readonly answer: List<Int>,
 }
-  claim has_sizes(@toy, @recipe)
+  claim has_sizes(@toy, @recipe) and has_whole_base(@toy)
   claim has_only_answer(@toy, @recipe.goal.target, @answer)
   claim every disc in @toy.discs { blends_in(disc, @recipe.goal) }
   // Stacking the discs the way up that they're printed doesn't solve it.
@@ -81,26 +86,28 @@ fn reach_of(disc: Int, recipe: Recipe) -> Reach {
 }
 
 fn toy_of_decoys(edit rng: Rng, recipe: Recipe) -> Toy {
-  claim has_sizes(result, recipe)
+  claim has_sizes(result, recipe) and has_whole_base(result)
   claim every disc in result.discs { blends_in(disc, recipe.goal) }
 
-  var discs = List<Disc>()
-  for disc in 0..recipe.discs {
-    outline = if disc == 0 {
-      shape.whole(recipe.goal.rings, recipe.spokes)
-    } else {
-      carve.random_shape(edit rng, reach_of(disc, recipe), recipe.spokes, recipe.openings)
-    }
-
-    var decoys = [[numbers.decoy(edit rng, recipe.goal); max_spokes]; max_rings]
-    for ring in 0..outline.reach() {
-      for spoke in 0..recipe.spokes { decoys[ring][spoke] = numbers.decoy(edit rng, recipe.goal) }
-    }
-
-    discs.push(Disc { shape: outline, numbers: decoys })
+  base = shape.whole(recipe.goal.rings, recipe.spokes)
+  var discs: List<Disc> = [disc_of_decoys(edit rng, base, recipe.goal)]
+  for disc in 1..recipe.discs {
+    carved = carve.random_shape(edit rng, reach_of(disc, recipe), recipe.spokes, recipe.openings)
+    discs.push(disc_of_decoys(edit rng, carved, recipe.goal))
   }
 
   Toy { rings: recipe.goal.rings, spokes: recipe.spokes, discs }
+}
+
+fn disc_of_decoys(edit rng: Rng, cut_out: Shape, goal: Goal) -> Disc {
+  claim result.shape == cut_out and blends_in(result, goal)
+
+  var decoys = [[numbers.decoy(edit rng, goal); max_spokes]; max_rings]
+  for ring in 0..cut_out.reach() {
+    for spoke in 0..cut_out.spokes() { decoys[ring][spoke] = numbers.decoy(edit rng, goal) }
+  }
+
+  Disc { shape: cut_out, numbers: decoys }
 }
 
 // Every disc but the base has to be turned from the way that it's printed.

@@ -133,3 +133,14 @@ pub proof fn is_one_piece(shape: Shape, ring: Int, spoke: Int, moves: Int) {
     is_one_piece(shape, ring - 1, after, moves - 2)
   }
 }
+
+// Cells of paper that share a corner are also joined through a third cell.
+pub proof fn has_no_point_joint(shape: Shape, ring: Int, spoke: Int, side: Int) {
+  require 0 <= ring < shape.reach(), 0 <= spoke < shape.spokes(), side == -1 or side == 1
+  claim if shape.has_paper(ring, spoke)
+      and shape.has_paper(ring - 1, step(spoke, side, shape.spokes())) {
+    shape.has_paper(ring - 1, spoke) or shape.has_paper(ring, step(spoke, side, shape.spokes()))
+  }
+
+  prove not shape.draft.is_pinched(ring, step(spoke, -1, shape.spokes()))
+}
