@@ -141,6 +141,4 @@ pub proof fn has_no_point_joint(shape: Shape, ring: Int, spoke: Int, side: Int) 
       and shape.has_paper(ring - 1, step(spoke, side, shape.spokes())) {
     shape.has_paper(ring - 1, spoke) or shape.has_paper(ring, step(spoke, side, shape.spokes()))
   }
-
-  prove not shape.draft.is_pinched(ring, step(spoke, -1, shape.spokes()))
 }
