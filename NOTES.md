@@ -15,7 +15,7 @@
 ## Other rules
 - A target that only equal numbers could make is refused, since every setting would then win.
 - After 2,000 designs without a single answer, it gives up and leaves the folder as it was.
-- Disc 2 has every ring, and the discs above it get evenly smaller, so that each can be gripped.
+- Disc 2 has every ring, and the discs above it step evenly in toward the hub. With many discs and few rings, some are the same size.
 - Every ring of an upper disc has a gap, so each number can be brought into sight. At most half of a ring is cut, no gap is over two cells wide, and paper overhangs a gap by at most one cell.
 - In the answer, every disc shows a number, every disc but the top one hides a decoy, and every disc but the base is turned from the way that it's printed.
 - Numbers that would read as others upside down, such as 6 and 9, are underlined.
