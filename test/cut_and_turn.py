@@ -3,88 +3,96 @@
 the discs and tries every setting. Then compares the one that works with the answer sheet."""
 import glob
 import itertools
-import math
 import os
-import re
 import subprocess
-import xml.etree.ElementTree as ElementTree
 
-SVG = "{http://www.w3.org/2000/svg}"
-
-
-def numbers_in(text):
-    return [float(word) for word in re.findall(r"-?[\d.]+", text)]
+import picture
+from picture import UP, Circle, Label, Path, degrees_of, is_black, turn, winding
 
 
-def with_class(element, name):
-    return [each for each in element.iter() if each.get("class") == name]
+def spokes_turned(degrees, spokes):
+    steps = degrees * spokes / 360
+    assert abs(steps - round(steps)) < 0.01, "it lies between two spokes"
+    return round(steps) % spokes
 
 
-def loops_of(path):
-    """Returns the path's closed loops as polygons. Every arc has to be centered on the pin."""
-    loops = []
-    for command, rest in re.findall(r"([MLAZ])([^MLAZ]*)", path):
-        values = numbers_in(rest)
-        if command == "M":
-            loops.append([])
-        if command == "A":
-            radius, _, _, _, is_clockwise, x, y = values
-            last_x, last_y = loops[-1][-1]
-            assert abs(math.hypot(x, y) - radius) < 0.02
-            assert abs(math.hypot(last_x, last_y) - radius) < 0.02
-            start = math.atan2(last_y, last_x)
-            sweep = (math.atan2(y, x) - start) % math.tau - (0 if is_clockwise else math.tau)
-            assert abs(sweep) <= math.pi + 0.001
-            for part in range(1, 16):
-                angle = start + sweep * part / 16
-                loops[-1].append((radius * math.cos(angle), radius * math.sin(angle)))
-        if command != "Z":
-            loops[-1].append(tuple(values[-2:]))
-    return loops
+def distance(label):
+    return round(abs(label.middle), 1)
 
 
-def encloses(loop, point):
-    x, y = point
-    edges = zip(loop, loop[1:] + loop[:1])
-    return sum(
-        (ay > y) != (by > y) and x < ax + (y - ay) * (bx - ax) / (by - ay)
-        for (ax, ay), (bx, by) in edges
-    ) % 2 == 1
+def number_labels(disc):
+    """The rim has digits too, in a font of its own."""
+    return [each for each in disc.all(Label) if each.text.isdigit() and each.font != "monospace"]
 
 
-def cut_out(disc, radii, spokes):
+def numbers_by_cell(disc, radii, spokes):
+    cells = {}
+    for label in number_labels(disc):
+        cell = radii.index(distance(label)), spokes_turned(degrees_of(label.middle / UP), spokes)
+        assert cell not in cells, "a cell has two numbers"
+        assert spokes_turned(label.degrees, spokes) == cell[1], "a number is askew"
+        cells[cell] = label
+    return cells
+
+
+def cut_lines(disc):
+    [cut] = [path for path in disc.all(Path) if is_black(path.stroke) and path.fill == "none"]
+    return cut.lines
+
+
+def radius_of(disc):
+    return max(abs(point) for loop in cut_lines(disc) for point in loop)
+
+
+def check_turns_true(disc):
+    """The hole is at the origin, and each cut goes either around it or straight toward it."""
+    [hole] = disc.all(Circle)
+    assert abs(hole.middle) < 0.01, "the hole is off center"
+    assert is_black(hole.stroke) and 1 <= hole.radius <= 2, "the hole doesn't suit a split pin"
+    for loop in cut_lines(disc):
+        assert loop[0] == loop[-1], "a cut isn't closed"
+        for a, b in zip(loop, loop[1:]):
+            assert abs(abs(a) - abs(b)) < 0.02 or abs(degrees_of(b / a)) < 0.1, "a cut is crooked"
+
+
+def cut_out(disc, base, radii, spokes):
     """Returns the numbers on the piece that holds the pin, by ring and spoke."""
-    loops = loops_of(with_class(disc, "cut")[0].get("d"))
+    check_turns_true(disc)
+    loops = cut_lines(disc)
     corners = [corner for loop in loops for corner in loop[1:]]
     assert len(corners) == len(set(corners)), "two cuts meet"
-    [edge] = [loop for loop in loops if encloses(loop, (0, 0))]
+    [edge] = [loop for loop in loops if winding(loop, 0j)]
     windows = [loop for loop in loops if loop is not edge]
 
-    printed = {}
-    for group in with_class(disc, "numbers")[0]:
-        text = group.find(SVG + "text")
-        ring = radii.index(text.get("y"))
-        printed[ring, spokes_turned(group, spokes)] = int(text.text)
-
-    for (ring, y), spoke in itertools.product(enumerate(radii), range(spokes)):
-        angle = math.tau * spoke / spokes
-        point = (-float(y) * math.sin(angle), float(y) * math.cos(angle))
-        is_paper = encloses(edge, point) and not any(encloses(each, point) for each in windows)
-        assert is_paper == ((ring, spoke) in printed), "a number fell off, or a cell is blank"
-    return printed
+    # Any number on a disc below, even one of two digits, is either all in sight or all hidden.
+    printed = numbers_by_cell(disc, radii, spokes)
+    for cell, below in numbers_by_cell(base, radii, spokes).items():
+        for point in [below.middle] + below.corners(length=2):
+            is_paper = winding(edge, point) != 0 and not any(winding(w, point) for w in windows)
+            assert is_paper == (cell in printed), "a number is cut, or a cell is blank"
+    return {cell: int(label.text) for cell, label in printed.items()}
 
 
-def spokes_turned(group, spokes):
-    turn = numbers_in(group.get("transform"))[0] * spokes / 360
-    assert abs(turn - round(turn)) < 0.01
-    return round(turn)
+def check_layout(page):
+    """Nothing is lost in a printer's margins, and the scissors can get around each disc."""
+    circles = {(disc.frame.origin, radius_of(disc) * abs(disc.frame.factor)) for disc in page.discs}
+    assert len(circles) == len(page.discs) > 0, "a sheet is empty, or one disc hides another"
+    for (a, a_radius), (b, b_radius) in itertools.combinations(circles, 2):
+        assert abs(a - b) >= a_radius + b_radius + 3.9, "two discs are too close"
+
+    ends = [middle + radius * 1j**side for middle, radius in circles for side in range(4)]
+    for point in ends + [corner for label in page.all(Label) for corner in label.corners()]:
+        assert 9.9 <= point.real <= 200.1 and 9.9 <= point.imag <= 269.1, "it's in the margin"
+
+    for label, (middle, radius) in itertools.product(page.all(Label), circles):
+        assert abs(label.middle.imag - middle.imag) > radius + label.size / 2, "words cross a disc"
 
 
 def totals(discs, setting, spokes):
     in_sight = {}
-    for disc, turn in zip(discs, setting):
+    for disc, steps in zip(discs, setting):
         for (ring, spoke), number in disc.items():
-            in_sight[ring, (spoke + turn) % spokes] = number
+            in_sight[ring, (spoke + steps) % spokes] = number
     return {sum(n for (_, at), n in in_sight.items() if at == spoke) for spoke in range(spokes)}
 
 
@@ -96,11 +104,15 @@ def check(seed, count, rings, spokes, low, high, target, *flags):
     print(*command, flush=True)
     subprocess.run([os.environ["PROGRAM"], "toy", *command], check=True)
 
-    sheets = [ElementTree.parse(name) for name in sorted(glob.glob("toy/discs-*.svg"))]
-    pictures = [disc for sheet in sheets for disc in with_class(sheet, "disc")]
-    base_texts = with_class(pictures[0], "numbers")[0].iter(SVG + "text")
-    radii = sorted({text.get("y") for text in base_texts}, key=float, reverse=True)
-    discs = [cut_out(picture, radii, spokes) for picture in pictures]
+    sheets = [picture.read(name) for name in sorted(glob.glob("toy/discs-*.svg"))]
+    for sheet in sheets:
+        check_layout(sheet)
+    printed = [disc for sheet in sheets for disc in sheet.discs]
+    assert all(disc.frame.factor == 1 for disc in printed), "a disc isn't upright at full size"
+
+    base = printed[0]
+    radii = sorted({distance(label) for label in number_labels(base)})
+    discs = [cut_out(disc, base, radii, spokes) for disc in printed]
     assert (len(discs), len(discs[0])) == (count, rings * spokes)
     assert all(low <= number <= high for disc in discs for number in disc.values())
 
@@ -109,12 +121,10 @@ def check(seed, count, rings, spokes, low, high, target, *flags):
     assert any(solution), "it's solved as printed"
 
     # The answer sheet has the whole toy, and then each disc by itself.
-    answer = ElementTree.parse("toy/answer.svg")
-    turned = [
-        group for group in answer.iter(SVG + "g") if len(group) and group[0].get("class") == "disc"
-    ]
-    assert [cut_out(group[0], radii, spokes) for group in turned] == discs * 2
-    assert tuple(spokes_turned(group, spokes) for group in turned) == solution * 2
+    shown = picture.read("toy/answer.svg").discs
+    assert [cut_out(disc, base, radii, spokes) for disc in shown] == discs * 2
+    turns = tuple(spokes_turned(degrees_of(disc.frame.factor), spokes) for disc in shown)
+    assert turns == solution * 2
 
 
 for seed in range(5):
