@@ -5,9 +5,25 @@ import glob
 import itertools
 import os
 import subprocess
+from typing import NamedTuple
 
 import picture
 from picture import UP, Circle, Label, Path, degrees_of, is_black, turn, winding
+
+
+class Recipe(NamedTuple):
+    seed: int
+    discs: int
+    rings: int
+    spokes: int
+    low: int
+    high: int
+    target: int
+    has_windows: bool = True
+
+    def options(self):
+        values = [f"--{name} {value}" for name, value in zip(self._fields[:-1], self)]
+        return " ".join(values + ([] if self.has_windows else ["--no-windows"]))
 
 
 def spokes_turned(degrees, spokes):
@@ -20,9 +36,22 @@ def distance(label):
     return round(abs(label.middle), 1)
 
 
+def rim_labels(disc):
+    return [label for label in disc.all(Label) if label.font == "monospace"]
+
+
 def number_labels(disc):
-    """The rim has digits too, in a font of its own."""
-    return [each for each in disc.all(Label) if each.text.isdigit() and each.font != "monospace"]
+    return [label for label in disc.all(Label) if label.font != "monospace" and label.text.isdigit()]
+
+
+def hub_labels(disc):
+    others = rim_labels(disc) + number_labels(disc)
+    return [label for label in disc.all(Label) if label not in others]
+
+
+def read_down(labels):
+    assert all(label.degrees == 0 for label in labels), "the words aren't upright"
+    return [label.text for label in sorted(labels, key=lambda label: label.middle.imag)]
 
 
 def numbers_by_cell(disc, radii, spokes):
@@ -88,6 +117,47 @@ def check_layout(page):
         assert abs(label.middle.imag - middle.imag) > radius + label.size / 2, "words cross a disc"
 
 
+def check_directions(sheet, number, count, recipe):
+    windows = ", and cut out the white windows" if recipe.has_windows else ""
+    assert read_down(sheet.all(Label)) == [
+        f"Turn the Number Rings: sheet {number} of {count}",
+        f"Cut along the black lines{windows}. Pierce each center.",
+        f"Stack the discs face up, from disc 1 at the bottom to disc {recipe.discs} on top, "
+        "and join them with a split pin.",
+        f"Turn them until the {recipe.rings} numbers along every spoke add up to {recipe.target}. "
+        "There is just one way!",
+        f"Made with {recipe.options()}",
+    ]
+
+
+def check_hub(disc, number, recipe, hub_radius):
+    if number == recipe.discs:
+        heading = ["Every spoke", f"makes {recipe.target}"]
+    else:
+        heading = ["This one goes", "at the bottom" if number == 1 else f"on disc {number - 1}"]
+
+    labels = hub_labels(disc)
+    name = [f"Disc {number} of {recipe.discs}", f"Puzzle {recipe.seed}"]
+    assert read_down(labels) == heading + name, "a hub has the wrong words"
+    assert all(abs(corner) < hub_radius for label in labels for corner in label.corners())
+
+
+def check_rim(base, upper, recipe):
+    """The rule can be read clockwise around the base, outside all the other discs."""
+    letters = rim_labels(base)
+    letters.sort(key=lambda letter: (degrees_of(letter.middle / UP) + 90) % 360)
+    words = letters[0].text
+    for before, letter in zip(letters, letters[1:]):
+        gap = abs(letter.middle - before.middle) / letter.size
+        assert gap > 0.6, "the rim's letters collide"
+        words += (" " if gap > 1 else "") + letter.text
+    assert words == f"TURN THE NUMBER RINGS MAKE EVERY SPOKE ADD UP TO {recipe.target}", words
+
+    covered, edge = max(map(radius_of, upper)), radius_of(base)
+    assert all(covered < abs(corner) < edge for letter in letters for corner in letter.corners())
+    assert not any(map(rim_labels, upper))
+
+
 def totals(discs, setting, spokes):
     in_sight = {}
     for disc, steps in zip(discs, setting):
@@ -96,17 +166,15 @@ def totals(discs, setting, spokes):
     return {sum(n for (_, at), n in in_sight.items() if at == spoke) for spoke in range(spokes)}
 
 
-def check(seed, count, rings, spokes, low, high, target, *flags):
-    options = dict(
-        seed=seed, discs=count, rings=rings, spokes=spokes, low=low, high=high, target=target
-    )
-    command = [f"--{name}={value}" for name, value in options.items()] + list(flags)
-    print(*command, flush=True)
-    subprocess.run([os.environ["PROGRAM"], "toy", *command], check=True)
+def check(recipe):
+    print(recipe.options(), flush=True)
+    subprocess.run([os.environ["PROGRAM"], "toy", *recipe.options().split()], check=True)
+    _, count, rings, spokes, low, high, target, _ = recipe
 
     sheets = [picture.read(name) for name in sorted(glob.glob("toy/discs-*.svg"))]
-    for sheet in sheets:
+    for number, sheet in enumerate(sheets, 1):
         check_layout(sheet)
+        check_directions(sheet, number, len(sheets), recipe)
     printed = [disc for sheet in sheets for disc in sheet.discs]
     assert all(disc.frame.factor == 1 for disc in printed), "a disc isn't upright at full size"
 
@@ -115,6 +183,11 @@ def check(seed, count, rings, spokes, low, high, target, *flags):
     discs = [cut_out(disc, base, radii, spokes) for disc in printed]
     assert (len(discs), len(discs[0])) == (count, rings * spokes)
     assert all(low <= number <= high for disc in discs for number in disc.values())
+
+    hub_radius = radii[0] - (radii[1] - radii[0]) / 2
+    for number, disc in enumerate(printed, 1):
+        check_hub(disc, number, recipe, hub_radius)
+    check_rim(base, printed[1:], recipe)
 
     settings = itertools.product([0], *[range(spokes)] * (count - 1))
     [solution] = [each for each in settings if totals(discs, each, spokes) == {target}]
@@ -128,9 +201,9 @@ def check(seed, count, rings, spokes, low, high, target, *flags):
 
 
 for seed in range(5):
-    check(seed, 4, 4, 12, 1, 9, 20)
-    check(seed, 2, 2, 4, 1, 3, 4)
-    check(seed, 3, 3, 7, 1, 9, 12, "--no-windows")
-    check(seed, 4, 3, 6, 0, 1, 1)  # Most designs for this have several answers.
-    check(seed, 3, 6, 24, 0, 99, 400)
-    check(seed, 6, 5, 5, 1, 20, 42)
+    check(Recipe(seed, 4, 4, 12, 1, 9, 20))
+    check(Recipe(seed, 2, 2, 4, 1, 3, 4))
+    check(Recipe(seed, 3, 3, 7, 1, 9, 12, has_windows=False))
+    check(Recipe(seed, 4, 3, 6, 0, 1, 1))  # Most designs for this have several answers.
+    check(Recipe(seed, 3, 6, 24, 0, 99, 400))
+    check(Recipe(seed, 6, 5, 5, 1, 20, 42))
