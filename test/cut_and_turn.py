@@ -8,7 +8,7 @@ import subprocess
 from typing import NamedTuple
 
 import picture
-from picture import UP, Circle, Label, Path, degrees_of, is_black, turn, winding
+from picture import UP, Circle, Label, Path, brightness, degrees_of, is_black, winding
 
 
 class Recipe(NamedTuple):
@@ -84,9 +84,33 @@ def check_turns_true(disc):
             assert abs(abs(a) - abs(b)) < 0.02 or abs(degrees_of(b / a)) < 0.1, "a cut is crooked"
 
 
+def reads_as_another(digits):
+    """Upside down, a 1 is given away by its flag, and no number begins with 0."""
+    flipped = digits[::-1].translate(str.maketrans("69", "96"))
+    return set(digits) <= set("689") and flipped != digits
+
+
+def check_ink(disc):
+    """A disc has its pale color, white borders and cut line, and over them only its words, its hole
+    and a line under each number that needs one."""
+    color, borders, cut, *rest = disc.marks
+    assert color.lines == cut.lines == cut_lines(disc) and color.stroke is None
+    assert 0.7 < brightness(color.fill) < 0.95, "the paper can't be told from a window"
+    assert (borders.fill, borders.stroke) == ("none", "#fff")
+
+    underlines = [mark for mark in rest if isinstance(mark, Path)]
+    ambiguous = [label for label in number_labels(disc) if reads_as_another(label.text)]
+    assert len(underlines) == len(ambiguous), "an underline is missing, or there's a stray mark"
+    for underline, label in zip(underlines, ambiguous):
+        [[left, right]] = underline.lines
+        below = ((left + right) / 2 - label.middle) / picture.turn(label.degrees) / label.size
+        assert abs(below - 0.5j) < 0.1 and underline.stroke == label.color
+
+
 def cut_out(disc, base, radii, spokes):
     """Returns the numbers on the piece that holds the pin, by ring and spoke."""
     check_turns_true(disc)
+    check_ink(disc)
     loops = cut_lines(disc)
     corners = [corner for loop in loops for corner in loop[1:]]
     assert len(corners) == len(set(corners)), "two cuts meet"
@@ -99,6 +123,8 @@ def cut_out(disc, base, radii, spokes):
         for point in [below.middle] + below.corners(length=2):
             is_paper = winding(edge, point) != 0 and not any(winding(w, point) for w in windows)
             assert is_paper == (cell in printed), "a number is cut, or a cell is blank"
+        is_colored = sum(winding(loop, below.middle) for loop in loops) != 0
+        assert is_colored == (cell in printed), "a window is colored in"
     return {cell: int(label.text) for cell, label in printed.items()}
 
 
@@ -158,6 +184,14 @@ def check_rim(base, upper, recipe):
     assert not any(map(rim_labels, upper))
 
 
+def check_gives_nothing_away(sheets, printed):
+    """The words are checked in full elsewhere, so this leaves nowhere to mark a decoy or a turn."""
+    assert all(sheet.marks == sheet.all(Label) for sheet in sheets), "a sheet has a stray mark"
+    labels = [label for disc in printed for label in number_labels(disc)]
+    assert len({(each.size, each.weight, each.color, each.font) for each in labels}) == 1
+    assert all(label.text == str(int(label.text)) for label in labels)
+
+
 def totals(discs, setting, spokes):
     in_sight = {}
     for disc, steps in zip(discs, setting):
@@ -188,6 +222,9 @@ def check(recipe):
     for number, disc in enumerate(printed, 1):
         check_hub(disc, number, recipe, hub_radius)
     check_rim(base, printed[1:], recipe)
+    check_gives_nothing_away(sheets, printed)
+    assert all(is_black(label.color) for disc in printed for label in disc.all(Label))
+    assert recipe.has_windows or all(len(cut_lines(disc)) == 1 for disc in printed)
 
     settings = itertools.product([0], *[range(spokes)] * (count - 1))
     [solution] = [each for each in settings if totals(discs, each, spokes) == {target}]

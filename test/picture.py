@@ -151,7 +151,7 @@ def paint(element, frame, font, drawing):
         case "text":
             size = float(get("font-size"))
             middle = frame.place(1j * (float(get("y")) - 0.36 * size))
-            pose = (middle, size * abs(frame.factor), degrees_of(frame.factor))
+            pose = (middle, round(size * abs(frame.factor), 6), degrees_of(frame.factor))
             drawing.marks.append(Label(element.text, *pose, get("font-weight"), get("fill"), font))
         case "path":
             lines = [[frame.place(point) for point in line] for line in lines_of(get("d"))]
