@@ -41,7 +41,7 @@ def rim_labels(disc):
 
 
 def number_labels(disc):
-    return [label for label in disc.all(Label) if label.font != "monospace" and label.text.isdigit()]
+    return [each for each in disc.all(Label) if each.font != "monospace" and each.text.isdigit()]
 
 
 def hub_labels(disc):
@@ -71,6 +71,10 @@ def cut_lines(disc):
 
 def radius_of(disc):
     return max(abs(point) for loop in cut_lines(disc) for point in loop)
+
+
+def radius_on_page(disc):
+    return radius_of(disc) * abs(disc.frame.factor)
 
 
 def check_turns_true(disc):
@@ -128,18 +132,23 @@ def cut_out(disc, base, radii, spokes):
     return {cell: int(label.text) for cell, label in printed.items()}
 
 
-def check_layout(page):
-    """Nothing is lost in a printer's margins, and the scissors can get around each disc."""
-    circles = {(disc.frame.origin, radius_of(disc) * abs(disc.frame.factor)) for disc in page.discs}
-    assert len(circles) == len(page.discs) > 0, "a sheet is empty, or one disc hides another"
+def is_inside_margin(point, margin):
+    return margin <= point.real <= 210 - margin and margin <= point.imag <= 279 - margin
+
+
+def check_layout(page, discs, words, gap, words_margin):
+    """Nothing is lost in a printer's margins, and each disc is clear of words and other discs."""
+    circles = [(disc.frame.origin, radius_on_page(disc)) for disc in discs]
+    assert circles, "a sheet is empty"
     for (a, a_radius), (b, b_radius) in itertools.combinations(circles, 2):
-        assert abs(a - b) >= a_radius + b_radius + 3.9, "two discs are too close"
+        assert abs(a - b) >= a_radius + b_radius + gap, "two discs are too close"
 
     ends = [middle + radius * 1j**side for middle, radius in circles for side in range(4)]
-    for point in ends + [corner for label in page.all(Label) for corner in label.corners()]:
-        assert 9.9 <= point.real <= 200.1 and 9.9 <= point.imag <= 269.1, "it's in the margin"
+    assert all(is_inside_margin(end, 9.9) for end in ends), "a disc is in the margin"
+    corners = [corner for label in page.all(Label) for corner in label.corners()]
+    assert all(is_inside_margin(each, words_margin) for each in corners), "words are in the margin"
 
-    for label, (middle, radius) in itertools.product(page.all(Label), circles):
+    for label, (middle, radius) in itertools.product(words, circles):
         assert abs(label.middle.imag - middle.imag) > radius + label.size / 2, "words cross a disc"
 
 
@@ -192,12 +201,75 @@ def check_gives_nothing_away(sheets, printed):
     assert all(label.text == str(int(label.text)) for label in labels)
 
 
+def in_sight(discs, setting, spokes):
+    """Returns the disc and the cell that are seen at each ring and spoke of the table."""
+    places = {}
+    for index, (disc, steps) in enumerate(zip(discs, setting)):
+        for ring, spoke in disc:
+            places[ring, (spoke + steps) % spokes] = index, (ring, spoke)
+    return places
+
+
 def totals(discs, setting, spokes):
-    in_sight = {}
-    for disc, steps in zip(discs, setting):
-        for (ring, spoke), number in disc.items():
-            in_sight[ring, (spoke + steps) % spokes] = number
-    return {sum(n for (_, at), n in in_sight.items() if at == spoke) for spoke in range(spokes)}
+    sums = [0] * spokes
+    for (_, spoke), (index, cell) in in_sight(discs, setting, spokes).items():
+        sums[spoke] += discs[index][cell]
+    return set(sums)
+
+
+def check_solved_toy(stack, sums, recipe):
+    """The discs share a pin and a scale, and the target stands beyond the end of each spoke."""
+    middle, scale = stack[0].frame.origin, abs(stack[0].frame.factor)
+    for disc in stack:
+        assert disc.frame.origin == middle and abs(abs(disc.frame.factor) - scale) < 1e-6
+
+    assert [label.text for label in sums] == [f"= {recipe.target}"] * recipe.spokes
+    for spoke, label in enumerate(sums):
+        assert spokes_turned(degrees_of((label.middle - middle) / UP), recipe.spokes) == spoke
+        assert abs(label.middle - middle) > radius_on_page(stack[0]) + label.size / 2
+
+
+def check_fading(row, seen, radii, spokes):
+    for index, disc in enumerate(row):
+        for cell, label in numbers_by_cell(disc, radii, spokes).items():
+            look = label.weight, is_black(label.color)
+            expected = ("bold", True) if (index, cell) in seen else ("normal", False)
+            assert look == expected, "the wrong numbers are faded"
+
+
+def check_answer_sheet(page, printed, discs, solution, radii, recipe):
+    """It has the whole toy, and then each disc by itself over a caption."""
+    spokes = recipe.spokes
+    assert [cut_out(disc, printed[0], radii, spokes) for disc in page.discs] == discs * 2
+    for disc, original in zip(page.discs, printed * 2):
+        assert cut_lines(disc) == cut_lines(original)
+        assert hub_labels(disc) + rim_labels(disc) == hub_labels(original) + rim_labels(original)
+    turns = tuple(spokes_turned(degrees_of(disc.frame.factor), spokes) for disc in page.discs)
+    assert turns == solution * 2
+
+    stack, row = page.discs[: recipe.discs], page.discs[recipe.discs :]
+    sums = [label for label in page.all(Label) if label.text.startswith("=")]
+    words = [label for label in page.all(Label) if label not in sums]
+    check_solved_toy(stack, sums, recipe)
+    check_fading(row, set(in_sight(discs, solution, spokes).values()), radii, spokes)
+
+    # A caption may be wider than its disc, but stays out of the quarter inch that printers miss.
+    check_layout(page, stack[:1] + row, words, gap=2, words_margin=6.35)
+
+    captions = [f"{steps} clockwise" if steps else "held still" for steps in solution]
+    names = [f"Disc {index + 1}" for index in range(recipe.discs)]
+    assert read_down(words) == [
+        f"The answer to puzzle {recipe.seed}",
+        "Start with the writing on every hub upright, "
+        "and turn each disc by the number of spokes given below it.",
+        "The faint numbers on the small discs are the decoys.",
+        *names,
+        *captions,
+        f"Made with {recipe.options()}",
+    ], "the answer sheet has the wrong words"
+    for disc, name, caption in zip(row, names, captions):
+        below = [label for label in words if abs(label.middle.real - disc.frame.origin.real) < 1]
+        assert [name, caption] == [label.text for label in below if label.text in names + captions]
 
 
 def check(recipe):
@@ -207,7 +279,7 @@ def check(recipe):
 
     sheets = [picture.read(name) for name in sorted(glob.glob("toy/discs-*.svg"))]
     for number, sheet in enumerate(sheets, 1):
-        check_layout(sheet)
+        check_layout(sheet, sheet.discs, sheet.all(Label), gap=3.9, words_margin=9.9)
         check_directions(sheet, number, len(sheets), recipe)
     printed = [disc for sheet in sheets for disc in sheet.discs]
     assert all(disc.frame.factor == 1 for disc in printed), "a disc isn't upright at full size"
@@ -230,11 +302,7 @@ def check(recipe):
     [solution] = [each for each in settings if totals(discs, each, spokes) == {target}]
     assert any(solution), "it's solved as printed"
 
-    # The answer sheet has the whole toy, and then each disc by itself.
-    shown = picture.read("toy/answer.svg").discs
-    assert [cut_out(disc, base, radii, spokes) for disc in shown] == discs * 2
-    turns = tuple(spokes_turned(degrees_of(disc.frame.factor), spokes) for disc in shown)
-    assert turns == solution * 2
+    check_answer_sheet(picture.read("toy/answer.svg"), printed, discs, solution, radii, recipe)
 
 
 for seed in range(5):
