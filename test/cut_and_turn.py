@@ -32,6 +32,10 @@ def spokes_turned(degrees, spokes):
     return round(steps) % spokes
 
 
+def turns_of(discs, spokes):
+    return tuple(spokes_turned(degrees_of(disc.frame.factor), spokes) for disc in discs)
+
+
 def distance(label):
     return round(abs(label.middle), 1)
 
@@ -244,8 +248,7 @@ def check_answer_sheet(page, printed, discs, solution, radii, recipe):
     for disc, original in zip(page.discs, printed * 2):
         assert cut_lines(disc) == cut_lines(original)
         assert hub_labels(disc) + rim_labels(disc) == hub_labels(original) + rim_labels(original)
-    turns = tuple(spokes_turned(degrees_of(disc.frame.factor), spokes) for disc in page.discs)
-    assert turns == solution * 2
+    assert turns_of(page.discs, spokes) == solution * 2
 
     stack, row = page.discs[: recipe.discs], page.discs[recipe.discs :]
     sums = [label for label in page.all(Label) if label.text.startswith("=")]
@@ -272,7 +275,7 @@ def check_answer_sheet(page, printed, discs, solution, radii, recipe):
         assert [name, caption] == [label.text for label in below if label.text in names + captions]
 
 
-def check(recipe):
+def check(recipe, tries_every_setting=True):
     print(recipe.options(), flush=True)
     subprocess.run([os.environ["PROGRAM"], "toy", *recipe.options().split()], check=True)
     _, count, rings, spokes, low, high, target, _ = recipe
@@ -298,11 +301,14 @@ def check(recipe):
     assert all(is_black(label.color) for disc in printed for label in disc.all(Label))
     assert recipe.has_windows or all(len(cut_lines(disc)) == 1 for disc in printed)
 
-    settings = itertools.product([0], *[range(spokes)] * (count - 1))
-    [solution] = [each for each in settings if totals(discs, each, spokes) == {target}]
-    assert any(solution), "it's solved as printed"
-
-    check_answer_sheet(picture.read("toy/answer.svg"), printed, discs, solution, radii, recipe)
+    answer = picture.read("toy/answer.svg")
+    solution = turns_of(answer.discs[:count], spokes)
+    assert totals(discs, solution, spokes) == {target}, "the answer doesn't work"
+    assert solution[0] == 0 and all(solution[1:]), "a disc is solved as printed"
+    check_answer_sheet(answer, printed, discs, solution, radii, recipe)
+    if tries_every_setting:
+        settings = itertools.product([0], *[range(spokes)] * (count - 1))
+        assert [each for each in settings if totals(discs, each, spokes) == {target}] == [solution]
 
 
 for seed in range(5):
@@ -312,3 +318,10 @@ for seed in range(5):
     check(Recipe(seed, 4, 3, 6, 0, 1, 1))  # Most designs for this have several answers.
     check(Recipe(seed, 3, 6, 24, 0, 99, 400))
     check(Recipe(seed, 6, 5, 5, 1, 20, 42))
+
+# Sizes change the layout, so try each count of discs with each of rings, and each of spokes.
+# Only the program itself is fast enough to try every setting of the larger ones.
+sizes = zip(itertools.product(range(2, 7), repeat=2), itertools.cycle(range(4, 25)))
+for (count, rings), spokes in [*sizes, ((6, 6), 24)]:
+    recipe = Recipe(2**32 - 1, count, rings, spokes, 0, 99, 60 * rings, has_windows=spokes % 3 != 1)
+    check(recipe, tries_every_setting=spokes ** (count - 1) < 5000)
