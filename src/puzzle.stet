@@ -5,7 +5,7 @@ import ./grid { SpokeCount, max_rings, max_spokes }
 import ./numbers { Goal, could_be_real }
 import ./search { has_only_answer }
 import ./shape { Reach, Shape }
-import ./toy { Cell, Disc, Toy }
+import ./toy { Cell, Disc, Toy, is_hidden }
 
 // With the most spokes, six discs have eight million settings to check.
 pub const max_discs = 6
@@ -44,16 +44,9 @@ pub type Puzzle {
 
 // Returns the cells that are covered in the answer.
 pub fn Puzzle.decoys(self) -> List<Cell> {
-  seen = @toy.cells_seen(@answer)
-  var covered = List<Cell>()
-  for index, disc in @toy.discs {
-    for (ring, spoke) in disc.shape.paper_cells() {
-      cell = Cell { disc: index, ring, spoke }
-      if not seen.has(cell) { covered.push(cell) }
-    }
-  }
+  claim every cell: Cell { result.has(cell) == is_hidden(@toy, @answer, cell) }
 
-  covered
+  @toy.printed_cells().filter(cell => @toy.hides(@answer, cell))
 }
 
 // Some recipes have no puzzle at all, such as many discs with only two sizes of number.

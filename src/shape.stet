@@ -84,6 +84,11 @@ pub fn Shape.has_paper(self, ring: Int, spoke: Int) -> Bool {
 
 // Returns the ring and the spoke of each cell that's paper.
 pub fn Shape.paper_cells(self) -> List<(Int, Int)> {
+  claim every place: (Int, Int) {
+    result.has(place)
+      == (0 <= place.0 and 0 <= place.1 < @spokes() and @has_paper(place.0, place.1))
+  }
+
   var cells = List<(Int, Int)>()
   for ring in 0..@reach() {
     for spoke in 0..@spokes() {

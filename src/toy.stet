@@ -53,11 +53,77 @@ pub data Cell { disc: Int, ring: Int, spoke: Int }
 
 pub fn Toy.number(self, cell: Cell) -> Number { @discs[cell.disc].numbers[cell.ring][cell.spoke] }
 
+// Whether the cell is paper, and so has a number on it.
+pub spec fn is_printed(toy: Toy, cell: Cell) -> Bool {
+  0 <= cell.disc < toy.discs.size
+    and 0 <= cell.ring
+    and 0 <= cell.spoke < toy.spokes
+    and toy.discs[cell.disc].shape.has_paper(cell.ring, cell.spoke)
+}
+
+pub fn Toy.printed_cells(self) -> List<Cell> {
+  claim every cell: Cell { result.has(cell) == is_printed(self, cell) }
+
+  var cells = List<Cell>()
+  for disc in 0..@discs.size {
+    invariant every cell: Cell {
+      cells.has(cell) == (is_printed(self, cell) and cell.disc < disc)
+    }
+
+    places = @discs[disc].shape.paper_cells()
+    for at, (ring, spoke) in places {
+      invariant every cell: Cell {
+        cells.has(cell)
+          == if cell.disc == disc {
+            places[..at].has((cell.ring, cell.spoke))
+          } else {
+            is_printed(self, cell) and cell.disc < disc
+          }
+      }
+
+      cells.push(Cell { disc, ring, spoke })
+    }
+  }
+
+  cells
+}
+
+// Whether a higher disc has paper over the cell.
+pub spec fn is_hidden(toy: Toy, setting: [Int], cell: Cell) -> Bool {
+  is_setting(toy, setting)
+    and is_printed(toy, cell)
+    and any above in cell.disc + 1..toy.discs.size {
+      toy.discs[above].shape.has_paper(
+        cell.ring,
+        spoke_under(toy, setting[above], cell.spoke + setting[cell.disc]),
+      )
+    }
+}
+
+pub fn Toy.hides(self, setting: [Int], cell: Cell) -> Bool {
+  claim if is_setting(self, setting) and is_printed(self, cell) {
+    result == is_hidden(self, setting, cell)
+  }
+
+  spoke = step(cell.spoke, setting[cell.disc], @spokes)
+  @cell_seen(setting, cell.ring, spoke).disc > cell.disc
+}
+
 // Returns the cell that's seen from above at this place on the table.
 pub fn Toy.cell_seen(self, setting: [Int], ring: Int, spoke: Int) -> Cell {
   require 0 <= ring < @rings, 0 <= spoke < @spokes
   claim if is_setting(self, setting) {
     @number(result) == number_seen(self, setting, @discs.size - 1, ring, spoke)
+  }
+
+  claim if is_setting(self, setting) {
+    0 <= result.disc < @discs.size
+      and (result.disc == 0 or is_printed(self, result))
+      and result.ring == ring
+      and result.spoke == spoke_under(self, setting[result.disc], spoke)
+      and every above in result.disc + 1..@discs.size {
+        not @discs[above].shape.has_paper(ring, spoke_under(self, setting[above], spoke))
+      }
   }
 
   for disc in reverse 1..@discs.size {

@@ -21,3 +21,10 @@ test "it's solved only when every spoke makes the target" {
   expect not toy.is_solved([0, 1, 2], 11)
   expect toy.total([0, 1, 0], 0) == 10 and not toy.is_solved([0, 1, 0], 10)
 }
+
+test "a cell is hidden by paper on any higher disc" {
+  toy = small_toy()
+  hidden = toy.printed_cells().filter(cell => toy.hides([0, 1, 2], cell))
+  expect hidden.map(cell => "{cell.disc}:{cell.ring}{cell.spoke}").join(" ")
+    == "0:00 0:01 0:03 0:11 0:13 1:00 1:02"
+}
