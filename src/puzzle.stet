@@ -5,7 +5,7 @@ import ./grid { SpokeCount, max_rings, max_spokes }
 import ./numbers { Goal, could_be_real }
 import ./search { has_only_answer }
 import ./shape { Reach, Shape }
-import ./toy { Cell, Disc, Toy, is_hidden }
+import ./toy { Cell, Disc, Toy, is_hidden, is_printed, is_setting }
 
 // With the most spokes, six discs have eight million settings to check.
 pub const max_discs = 6
@@ -31,6 +31,24 @@ spec fn blends_in(disc: Disc, goal: Goal) -> Bool {
   }
 }
 
+spec fn shows_a_number(made: Toy, answer: [Int], disc: Int) -> Bool {
+  any cell: Cell {
+    cell.disc == disc and is_printed(made, cell) and not is_hidden(made, answer, cell)
+  }
+}
+
+spec fn has_a_decoy(made: Toy, answer: [Int], disc: Int) -> Bool {
+  any cell: Cell { cell.disc == disc and is_hidden(made, answer, cell) }
+}
+
+// Nothing lies on the top disc, so it can't have a decoy.
+spec fn has_no_idle_disc(made: Toy, answer: [Int]) -> Bool {
+  every disc in 0..made.discs.size {
+    shows_a_number(made, answer, disc)
+      and (has_a_decoy(made, answer, disc) or disc == made.discs.size - 1)
+  }
+}
+
 pub type Puzzle {
   pub readonly recipe: Recipe,
   pub readonly toy: Toy,
@@ -39,6 +57,8 @@ pub type Puzzle {
   claim has_sizes(@toy, @recipe) and has_whole_base(@toy)
   claim has_only_answer(@toy, @recipe.goal.target, @answer)
   claim every disc in @toy.discs { blends_in(disc, @recipe.goal) }
+  claim has_no_idle_disc(@toy, @answer)
+  claim every disc in 1..@answer.size { @answer[disc] != 0 }
   // Stacking the discs the way up that they're printed doesn't solve it.
   claim not toy.solves(@toy, List.filled(@toy.discs.size, 0), @recipe.goal.target)
 
@@ -114,19 +134,34 @@ fn random_answer(edit rng: Rng, recipe: Recipe) -> List<Int> {
 
 // Whether each disc shows a number in the answer, and each but the top one also hides a decoy.
 fn uses_every_disc(candidate: Toy, answer: [Int]) -> Bool {
-  seen = candidate.cells_seen(answer)
-  for index, disc in candidate.discs {
-    shown = seen.count(cell => cell.disc == index)
-    is_top = index == candidate.discs.size - 1
-    if shown == 0 or (shown == disc.shape.paper_cells().size and not is_top) { return false }
+  claim if is_setting(candidate, answer) { result == has_no_idle_disc(candidate, answer) }
+
+  cells = candidate.printed_cells()
+  for disc in 0..candidate.discs.size {
+    shows = cells.any(cell => cell.disc == disc and not candidate.hides(answer, cell))
+    hides = cells.any(cell => cell.disc == disc and candidate.hides(answer, cell))
+    prove if is_setting(candidate, answer) {
+      shows == shows_a_number(candidate, answer, disc)
+        and hides == has_a_decoy(candidate, answer, disc)
+    }
+
+    is_top = disc == candidate.discs.size - 1
+    if not shows or not (hides or is_top) { return false }
   }
 
   true
 }
 
+spec fn has_same_shapes(a: Toy, b: Toy) -> Bool {
+  a.spokes == b.spokes
+    and a.discs.size == b.discs.size
+    and every disc in 0..a.discs.size { a.discs[disc].shape == b.discs[disc].shape }
+}
+
 fn fill_in_answer(edit rng: Rng, edit candidate: Toy, answer: [Int], goal: Goal) {
   proved require every disc in candidate.discs { blends_in(disc, goal) }
   claim every disc in candidate.discs { blends_in(disc, goal) }
+  claim has_same_shapes(candidate, old candidate)
 
   for spoke in 0..candidate.spokes {
     for ring, number in numbers.winning_spoke(edit rng, goal) {

@@ -1,4 +1,4 @@
-import ./samples { designed, usual }
+import ./samples { designed, disc_of, small_toy, toy_of, usual }
 
 // A plain model: lays the discs on the table from the bottom up, and adds what's left in sight.
 fn totals_on_table(made: Toy, setting: [Int]) -> List<Int> {
@@ -38,10 +38,10 @@ test "decoys and real numbers have the same spread of sizes" {
   var real = List<Int>(), decoys = List<Int>()
   for seed in 0..100 {
     made = designed(usual(u32(seed), target))
-    seen = made.toy.cells_seen(made.answer)
+    covered = made.decoys()
     for index, disc in made.toy.discs {
       for (ring, spoke) in disc.shape.paper_cells() {
-        edit pile = if seen.has(Cell { disc: index, ring, spoke }) { real } else { decoys }
+        edit pile = if covered.has(Cell { disc: index, ring, spoke }) { decoys } else { real }
         pile.push(disc.numbers[ring][spoke])
       }
     }
@@ -53,6 +53,14 @@ test "decoys and real numbers have the same spread of sizes" {
     decoy_share = F64(decoys.count(number => number == size)) / F64(decoys.size)
     expect (real_share - decoy_share).abs() < 0.03 and (real_share == 0.0) == (decoy_share == 0.0)
   }
+}
+
+test "a design is refused if a disc shows nothing, or has no decoy" {
+  expect uses_every_disc(small_toy(), [0, 1, 2])
+
+  base = disc_of(["1 2 3 4", "4 3 2 1"])
+  expect not uses_every_disc(toy_of([base, disc_of(["1 . 1 ."]), disc_of(["1 1 1 ."])]), [0, 0, 2])
+  expect not uses_every_disc(toy_of([base, disc_of(["1 . 1 ."]), disc_of(["1 . 1 ."])]), [0, 0, 1])
 }
 
 test "the discs get smaller toward the top" {

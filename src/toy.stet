@@ -141,15 +141,6 @@ pub fn Toy.cell_seen(self, setting: [Int], ring: Int, spoke: Int) -> Cell {
   Cell { disc: 0, ring, spoke: step(spoke, -setting[0], @spokes) }
 }
 
-pub fn Toy.cells_seen(self, setting: [Int]) -> List<Cell> {
-  var cells = List<Cell>()
-  for ring in 0..@rings {
-    for spoke in 0..@spokes { cells.push(@cell_seen(setting, ring, spoke)) }
-  }
-
-  cells
-}
-
 pub fn Toy.total(self, setting: [Int], spoke: Int) -> Int {
   claim if is_setting(self, setting) { result == spoke_sum(self, setting, spoke) }
 
