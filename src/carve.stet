@@ -9,8 +9,20 @@ pub type Openings = notches_and_windows | notches_only
 // Wider gaps leave a disc lopsided, and hard to get hold of.
 const widest_gap = 2
 
+// Whether each cut runs straight out to the disc's edge.
+pub spec fn has_no_window(disc: Shape) -> Bool {
+  every ring in 0..disc.reach() {
+    every spoke in 0..disc.spokes() {
+      disc.has_paper(ring, spoke) or not disc.has_paper(ring + 1, spoke)
+    }
+  }
+}
+
 // Returns a disc with up to half of each ring cut away.
 pub fn random_shape(edit rng: Rng, reach: Reach, spokes: SpokeCount, openings: Openings) -> Shape {
+  claim result.reach() == reach and result.spokes() == spokes
+  claim if openings is :notches_only { has_no_window(result) }
+
   var carved = shape.whole(reach, spokes)
 
   // Working inward lets each ring deepen the notches of the one before.

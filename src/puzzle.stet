@@ -25,6 +25,19 @@ spec fn has_whole_base(made: Toy) -> Bool {
   made.discs[0].shape == shape.whole(made.rings, made.spokes)
 }
 
+// A ring beyond the base's would be printed, but never added up.
+spec fn narrows_upward(made: Toy) -> Bool {
+  made.discs.size >= 2
+    and made.discs[1].shape.reach() == made.rings
+    and every disc in 1..made.discs.size {
+      made.discs[disc].shape.reach() <= made.discs[disc - 1].shape.reach()
+    }
+}
+
+spec fn has_openings(made: Toy, openings: Openings) -> Bool {
+  openings is :notches_and_windows or every disc in made.discs { carve.has_no_window(disc.shape) }
+}
+
 spec fn blends_in(disc: Disc, goal: Goal) -> Bool {
   every ring in 0..max_rings {
     every spoke in 0..max_spokes { could_be_real(goal, disc.numbers[ring][spoke]) }
@@ -55,6 +68,7 @@ pub type Puzzle {
   pub readonly answer: List<Int>,
 }
   claim has_sizes(@toy, @recipe) and has_whole_base(@toy)
+  claim narrows_upward(@toy) and has_openings(@toy, @recipe.openings)
   claim has_only_answer(@toy, @recipe.goal.target, @answer)
   claim every disc in @toy.discs { blends_in(disc, @recipe.goal) }
   claim has_no_idle_disc(@toy, @answer)
@@ -100,6 +114,7 @@ fn reach_of(disc: Int, recipe: Recipe) -> Reach {
 
 fn toy_of_decoys(edit rng: Rng, recipe: Recipe) -> Toy {
   claim has_sizes(result, recipe) and has_whole_base(result)
+  claim narrows_upward(result) and has_openings(result, recipe.openings)
   claim every disc in result.discs { blends_in(disc, recipe.goal) }
 
   base = shape.whole(recipe.goal.rings, recipe.spokes)

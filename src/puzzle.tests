@@ -67,6 +67,13 @@ test "the discs get smaller toward the top" {
   expect designed(usual(1)).toy.discs.map(disc => Int(disc.shape.reach())) == [4, 4, 3, 2]
 }
 
+test "the discs step in evenly, and share sizes when there are few rings" {
+  (discs, rings, reaches) = each((6, 5, "5 5 4 3 2 1"), (4, 6, "6 6 4 2"), (5, 2, "2 2 2 1 1"))
+  goal = Goal { rings: grid.RingCount(rings), low: 1, high: 9, target: 5 * rings }
+  made = designed(Recipe { ..usual(1), discs: DiscCount(discs), spokes: 6, goal })
+  expect made.toy.discs.map(disc => "{disc.shape.reach()}").join(" ") == reaches
+}
+
 test "the seed decides the puzzle" {
   expect designed(usual(1)) == designed(usual(1))
   expect designed(usual(1)).toy != designed(usual(2)).toy

@@ -103,6 +103,13 @@ pub fn Shape.paper_cells(self) -> List<(Int, Int)> {
 pub fn Shape.try_cut(edit self, ring: Int, spoke: Int) -> Bool {
   require 0 <= ring < @reach(), 0 <= spoke < @spokes()
   claim if result { not @has_paper(ring, spoke) } else { self == old self }
+  claim @reach() == (old self).reach() and @spokes() == (old self).spokes()
+  claim every other_ring in 0..=@reach() {
+    every other_spoke in 0..@spokes() {
+      (other_ring == ring and other_spoke == spoke)
+        or @has_paper(other_ring, other_spoke) == (old self).has_paper(other_ring, other_spoke)
+    }
+  }
 
   var draft = @draft
   draft.is_cut[ring][spoke] = true
