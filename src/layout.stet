@@ -41,9 +41,15 @@ pub fn arrange(radii: [Radius]) -> List<Place> {
     every earlier in 0..at { not overlap(result[earlier], place) }
   }
 
+  // The sheets are filled in order, and none is left blank.
+  claim result.is_empty() or result[0].sheet == 0
+  claim every at in 1..result.size { 0 <= result[at].sheet - result[at - 1].sheet <= 1 }
+  claim every at, place in result { 0 <= place.sheet <= min(at, result[result.size - 1].sheet) }
+
   var places = List<Place>(), sheet = 0
   for radius in radii {
     invariant every place in places { place.sheet <= sheet }
+    invariant sheet == if places.is_empty() { 0 } else { places[places.size - 1].sheet }
 
     if free_place(places, sheet, radius) is some(place) {
       places.push(place)
@@ -63,6 +69,8 @@ fn free_place(taken: [Place], sheet: Int, radius: Radius) -> Place? {
       and is_on_paper(place)
       and every other in taken { not overlap(other, place) }
   }
+
+  claim if taken.is_empty() { result is not none }
 
   goes_left = taken.count(other => other.sheet == sheet) % 2 == 0
   x = if goes_left { radius - half_width } else { half_width - radius }

@@ -35,6 +35,8 @@ fn directions_to_build(recipe: Recipe) -> List<Text> {
 
 // These go to the visitor, so they're drawn from the toy alone and never from its answer.
 pub fn disc_sheets(stack: Toy, recipe: Recipe) -> List<Text> {
+  claim 1 <= result.size <= stack.discs.size
+
   places =
     layout.arrange(List.filled_by(stack.discs.size, disc => Radius(drawing.radius(stack, disc))))
   count = places[places.size - 1].sheet + 1
