@@ -1,5 +1,5 @@
 // These tests run the real main on a simulated machine.
-import server/scenarios { CommandResult, check_concurrent, read_file, run_command }
+import server/scenarios { CommandResult, check_concurrent, read_file, run_command, write_file }
 
 fn with_tool(scene: fn()) {
   scenarios.run(main, autostart: false, files: [("toy/notes.txt", "mine")], scene)
@@ -35,6 +35,40 @@ test "a smaller puzzle leaves no sheet of the last one, and other files are kept
     expect run_command("toy --seed 2 --discs 2 --rings 2").exit_code == 0
     expect saved("toy/discs-1.svg").contains(">Puzzle 2<")
     expect read_file("toy/discs-2.svg") is none
+    expect saved("toy/notes.txt") == "mine"
+  })
+}
+
+test "saving removes all six sheets that a puzzle could have, and no look-alike" with scenarios {
+  with_tool(() => {
+    for number in 0..=7 { write_file("toy/discs-{number}.svg", "old") }
+    expect run_command("toy --seed 2 --discs 2 --rings 2").exit_code == 0
+    expect [0, 1, 2, 3, 4, 5, 6, 7].filter(number => read_file("toy/discs-{number}.svg") == "old")
+      == [0, 7]
+  })
+}
+
+fn puzzle_in(folder: Str) -> List<Text?> {
+  ["discs-1.svg", "discs-2.svg", "answer.svg"].map(name => read_file("{folder}/{name}"))
+}
+
+fn is_part_of(files: [Text?], whole: [Text?]) -> Bool {
+  [0, 1, 2].all(at => files[at] is none or files[at] == whole[at])
+}
+
+test "whatever stops a save, puzzles aren't mixed and an answer has all its sheets" with scenarios {
+  two_sheets = "--discs 2 --rings 5 --spokes 4"
+  with_tool(() => {
+    expect run_command("toy --seed 1 {two_sheets}").exit_code == 0
+    expect run_command("spare --seed 2 {two_sheets}").exit_code == 0
+    (before, after) = (puzzle_in("toy"), puzzle_in("spare"))
+    expect (before + after).all(file => file is not none)
+
+    exit_code = simulate(() => run_command("toy --seed 2 {two_sheets}").exit_code)
+    left = puzzle_in("toy")
+    expect is_part_of(left, before) or is_part_of(left, after)
+    expect read_file("toy/answer.svg") is none or left == before or left == after
+    expect exit_code != 0 or left == after
     expect saved("toy/notes.txt") == "mine"
   })
 }
