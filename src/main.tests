@@ -29,6 +29,13 @@ test "the options in the footer make the same puzzle again" with scenarios {
   })
 }
 
+test "without a seed, each run makes a new puzzle" with scenarios {
+  with_tool(() => {
+    expect run_command("first").exit_code == 0 and run_command("second").exit_code == 0
+    expect saved("first/discs-1.svg") != saved("second/discs-1.svg")
+  })
+}
+
 test "a smaller puzzle leaves no sheet of the last one, and other files are kept" with scenarios {
   with_tool(() => {
     expect run_command("toy --seed 1").exit_code == 0

@@ -37,8 +37,8 @@ pub fn winning_spoke(edit rng: Rng, goal: Goal) -> List<Number> {
   spoke
 }
 
-// A decoy comes from a winning spoke that's never used, so each size is exactly as likely for it as
-// for a real number. A plain draw from the range would stand out when the target is high or low.
+// A decoy comes from a winning spoke that's never used, so it's drawn just as a real number is. A
+// plain draw from the range would stand out when the target is high or low.
 pub fn decoy(edit rng: Rng, goal: Goal) -> Number {
   claim could_be_real(goal, result)
 

@@ -55,6 +55,59 @@ test "decoys and real numbers have the same spread of sizes" {
   }
 }
 
+fn share_below(sizes: [Int], limit: Int) -> F64 {
+  F64(sizes.count(size => size < limit)) / F64(sizes.size)
+}
+
+test "over a wide range, no ring of any disc has decoys of a telling size" {
+  set_time_limit(120s)
+  goal = Goal { rings: 3, low: 0, high: 99, target: each(60, 230) }
+  var real = List<Int>(), decoys = Map<(Int, Int), List<Int>>()
+  for seed in 0..300 {
+    made = designed(Recipe { ..usual(u32(seed)), discs: 3, goal })
+    for cell in made.toy.printed_cells() {
+      edit pile = if made.toy.hides(made.answer, cell) {
+        decoys.get_or_insert((cell.disc, cell.ring), [])
+      } else {
+        real
+      }
+
+      pile.push(made.toy.number(cell))
+    }
+  }
+
+  // Each pile has about a thousand numbers or more, so chance moves a share by under two points.
+  expect decoys.size == 5
+  for _, pile in decoys {
+    for limit in 0..100 by 5 {
+      expect (share_below(pile, limit) - share_below(real, limit)).abs() < 0.06
+    }
+  }
+}
+
+test "within one toy, decoys don't give themselves away by repeating" {
+  goal = Goal { rings: 4, low: 0, high: 99, target: 198 }
+  made = designed(Recipe { ..usual(u32(each(0..10))), spokes: 24, goal })
+  var repeats = Map<(Int, Int, Int), Int>()
+  for cell in made.decoys() {
+    repeats.increment((cell.disc, cell.ring, made.toy.number(cell)))
+  }
+
+  expect repeats.all((_, count) => count <= 4)
+}
+
+test "no answer is a better guess than another" {
+  set_time_limit(120s)
+  goal = Goal { rings: 3, low: 1, high: 9, target: 15 }
+  var counts = Map<List<Int>, Int>()
+  for seed in 0..1000 {
+    counts.increment(designed(Recipe { ..usual(u32(seed)), discs: 3, spokes: 6, goal }).answer)
+  }
+
+  // Each of the 25 answers is due 40 times, give or take 6.
+  expect counts.size == 25 and counts.all((_, count) => 20 <= count <= 60)
+}
+
 test "a design is refused if a disc shows nothing, or has no decoy" {
   expect uses_every_disc(small_toy(), [0, 1, 2])
 
