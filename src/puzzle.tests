@@ -132,4 +132,42 @@ test "the seed decides the puzzle" {
   expect designed(usual(1)).toy != designed(usual(2)).toy
 }
 
+// Writes the rings from the hub outward, with a dot for each cut.
+fn written_out(disc: Disc) -> Text {
+  rings = List.filled_by(disc.shape.reach(), ring => {
+    cells = List.filled_by(disc.shape.spokes(), spoke => {
+      if disc.shape.has_paper(ring, spoke) { "{disc.numbers[ring][spoke]}" } else { "." }
+    })
+
+    cells.join("")
+  })
+
+  rings.join(" ")
+}
+
+// A stall gets a lost answer back from the footer of a sheet that may have been printed long ago.
+// If this fails, a change in how designs are drawn or refused would give it another toy's answer.
+test "a seed gives the puzzle that it always has" {
+  made = designed(usual(1))
+  expect made.toy.discs.map(disc => written_out(disc)) == [
+    "456755229617 594791399745 461934464892 842211845681",
+    ".7.1.5.75..8 .6.5.2.12..3 .226.9..9..7 ..44.92.7..5",
+    "5.41..72..1. 3.79..9..34. 8.18..25.9..",
+    "..28.2.5..88 ..25.6.5..12",
+  ]
+  expect made.answer == [0, 11, 2, 5]
+
+  // Many designs are refused before this one.
+  goal = Goal { rings: 3, low: 0, high: 1, target: 1 }
+  tight = designed(Recipe { seed: 1, discs: 5, spokes: 6, goal, openings: :notches_only })
+  expect tight.toy.discs.map(disc => written_out(disc)) == [
+    "100001 010001 000100",
+    "0.0001 0.01.1 0.00..",
+    "00.010 00.10. 1..00.",
+    "10.00. 00..1.",
+    ".00..0",
+  ]
+  expect tight.answer == [0, 5, 2, 1, 3]
+}
+
 test "it gives up when every setting adds up" { expect design(usual(1, target: 4)) is none }
