@@ -69,6 +69,10 @@ pub type Shape { draft: Draft }
 
 // Returns a disc with nothing cut from it.
 pub fn whole(reach: Reach, spokes: SpokeCount) -> Shape {
+  claim every ring in 0..=max_rings {
+    every spoke in 0..spokes { result.has_paper(ring, spoke) == (ring < reach) }
+  }
+
   Shape { draft: Draft { reach, spokes, is_cut: [[false; max_spokes]; max_rings] } }
 }
 
