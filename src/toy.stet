@@ -66,10 +66,6 @@ pub fn Toy.printed_cells(self) -> List<Cell> {
 
   var cells = List<Cell>()
   for disc in 0..@discs.size {
-    invariant every cell: Cell {
-      cells.has(cell) == (is_printed(self, cell) and cell.disc < disc)
-    }
-
     places = @discs[disc].shape.paper_cells()
     for at, (ring, spoke) in places {
       invariant every cell: Cell {
