@@ -3,6 +3,7 @@
 ## Open questions
 - The spec gives no sizes. I took 2 to 6 discs, 2 to 6 rings, 4 to 24 spokes and numbers from 0 to 99, since the largest such toy just fits a sheet with cells that can be read and cut, and all its settings can still be tried. Is a larger toy wanted?
 - I read "the same range" as the range that the numbers are drawn from. A decoy may then be larger than every real number that happened to be drawn. Forbidding that would tell a visitor that the toy's largest number is real.
+- When few designs have a single answer, refusing the rest skews the decoys a little, which bends rule 4. With `--discs 5 --spokes 6 --target 5`, 28% of decoys are 2s, and 25% of real numbers. With `--discs 6 --rings 3 --spokes 5 --target 4 --no-windows`, which seldom finds a puzzle, it was 26% and 33%. I left it, since drawing decoys another way would change the puzzle that a printed footer gives. Should such recipes be refused?
 
 ## Rules that must always hold
 1. The answer works: in that setting, every spoke adds up to the target.
@@ -18,6 +19,6 @@
 - Disc 2 has every ring, and the discs above it step evenly in toward the hub. With many discs and few rings, some are the same size.
 - Every ring of an upper disc has a gap, so each number can be brought into sight. At most half of a ring is cut, no gap is over two cells wide, and paper overhangs a gap by at most one cell.
 - In the answer, every disc shows a number, every disc but the top one hides a decoy, and every disc but the base is turned from the way that it's printed.
-- Numbers that would read as others upside down, such as 6 and 9, are underlined.
+- Numbers that would read as others upside down are underlined: 6, 9, 66, 68, 86, 89, 98 and 99. A 1 has a flag, so 16, 18 and 19 aren't.
 - Saving removes `answer.svg` and `discs-1.svg` to `discs-6.svg`, and no other file. The answer is saved last, so a folder without it holds an unfinished set.
-- Anyone who has the program can get the answer from a sheet's footer. That's how the stall replaces a lost one.
+- Anyone who has the program can get the answer from a sheet's footer. That's how the stall replaces a lost one, so the same options have to give the same puzzle in later versions.
