@@ -231,6 +231,7 @@ def check_solved_toy(stack, sums, recipe):
     for spoke, label in enumerate(sums):
         assert spokes_turned(degrees_of((label.middle - middle) / UP), recipe.spokes) == spoke
         assert abs(label.middle - middle) > radius_on_page(stack[0]) + label.size / 2
+        assert label.degrees == 0 or not reads_as_another(str(recipe.target)), "a total misreads"
 
 
 def check_fading(row, seen, radii, spokes):
@@ -318,6 +319,10 @@ for seed in range(5):
     check(Recipe(seed, 4, 3, 6, 0, 1, 1))  # Most designs for this have several answers.
     check(Recipe(seed, 3, 6, 24, 0, 99, 400))
     check(Recipe(seed, 6, 5, 5, 1, 20, 42))
+
+# Upside down, these targets would read as 6 and 66.
+check(Recipe(1, 4, 3, 12, 1, 5, 9))
+check(Recipe(1, 3, 2, 5, 0, 99, 99))
 
 # Sizes change the layout, so try each count of discs with each of rings, and each of spokes.
 # Only the program itself is fast enough to try every setting of the larger ones.
