@@ -141,7 +141,10 @@ def is_inside_margin(point, margin):
 
 
 def check_layout(page, discs, words, gap, words_margin):
-    """Nothing is lost in a printer's margins, and each disc is clear of words and other discs."""
+    """Nothing is lost in a printer's margins, and each disc is clear of words and other discs.
+    Whatever isn't on a disc is upright, since only the discs get turned to be read."""
+    assert all(label.degrees == 0 for label in page.all(Label)), "words on the page aren't upright"
+
     circles = [(disc.frame.origin, radius_on_page(disc)) for disc in discs]
     assert circles, "a sheet is empty"
     for (a, a_radius), (b, b_radius) in itertools.combinations(circles, 2):
@@ -151,6 +154,9 @@ def check_layout(page, discs, words, gap, words_margin):
     assert all(is_inside_margin(end, 9.9) for end in ends), "a disc is in the margin"
     corners = [corner for label in page.all(Label) for corner in label.corners()]
     assert all(is_inside_margin(each, words_margin) for each in corners), "words are in the margin"
+
+    for corner, (middle, radius) in itertools.product(corners, circles):
+        assert abs(corner - middle) > radius, "words touch a disc"
 
     for label, (middle, radius) in itertools.product(words, circles):
         assert abs(label.middle.imag - middle.imag) > radius + label.size / 2, "words cross a disc"
@@ -231,7 +237,6 @@ def check_solved_toy(stack, sums, recipe):
     for spoke, label in enumerate(sums):
         assert spokes_turned(degrees_of((label.middle - middle) / UP), recipe.spokes) == spoke
         assert abs(label.middle - middle) > radius_on_page(stack[0]) + label.size / 2
-        assert label.degrees == 0 or not reads_as_another(str(recipe.target)), "a total misreads"
 
 
 def check_fading(row, seen, radii, spokes):
