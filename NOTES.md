@@ -19,6 +19,6 @@
 - Disc 2 has every ring, and the discs above it step evenly in toward the hub. With many discs and few rings, some are the same size.
 - Every ring of an upper disc has a gap, so each number can be brought into sight. At most half of a ring is cut, no gap is over two cells wide, and paper overhangs a gap by at most one cell.
 - In the answer, every disc shows a number, every disc but the top one hides a decoy, and every disc but the base is turned from the way that it's printed.
-- Numbers that would read as others upside down are underlined: 6, 9, 66, 68, 86, 89, 98 and 99. A 1 has a flag, so 16, 18 and 19 aren't.
+- In a disc's cells, numbers that would read as others upside down are underlined: 6, 9, 66, 68, 86, 89, 98 and 99. A 1 has a flag, so 16, 18 and 19 aren't. All that isn't on a disc is printed upright, including the answer's totals.
 - Saving removes `answer.svg` and `discs-1.svg` to `discs-6.svg`, and no other file. The answer is saved last, so a folder without it holds an unfinished set.
 - Anyone who has the program can get the answer from a sheet's footer. That's how the stall replaces a lost one, so the same options have to give the same puzzle in later versions.

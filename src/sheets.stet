@@ -65,10 +65,12 @@ fn solved_toy(made: Puzzle) -> Html {
     discs.push(svg.turned(angle, [drawing.disc(stack, made.recipe, index)]))
   }
 
+  // The totals stay upright, since a 9 that was turned with its spoke could read as a 6.
   shown_radius = 70.0
   for spoke in 0..stack.spokes {
-    total = label("= {stack.total(made.answer, spoke)}", -shown_radius - 4.5, 4.0)
-    totals.push(svg.turned(drawing.spoke_angle(spoke, stack.spokes), [total]))
+    total = label("= {stack.total(made.answer, spoke)}", 0.0, 4.0)
+    angle = drawing.spoke_angle(spoke, stack.spokes)
+    totals.push(svg.moved_out(shown_radius + 7.0, angle, [total]))
   }
 
   scale = shown_radius / F64(drawing.radius(stack, 0))

@@ -21,6 +21,11 @@ pub fn moved(x: Int, y: Int, parts: [Html], scale: F64 = 1.0) -> Html {
   "<g transform=\"translate({x} {y}) scale({decimal(scale)})\">\n{parts}</g>\n"
 }
 
+// Moves the parts out from the origin at this angle, and leaves them upright.
+pub fn moved_out(radius: F64, degrees: F64, parts: [Html]) -> Html {
+  "<g transform=\"translate({polar(radius, degrees)})\">{parts}</g>\n"
+}
+
 pub fn turned(degrees: F64, parts: [Html]) -> Html {
   "<g transform=\"rotate({decimal(degrees)})\">{parts}</g>\n"
 }
