@@ -18,6 +18,53 @@ test "it saves the usual puzzle on two sheets, with its answer" with scenarios {
   })
 }
 
+// Returns the letter that each caption on the answer sheet gives, from disc 2 upward.
+fn letters_in(answer: Str) -> Text {
+  answer.split_text(">arrow to ").list()[1..].map(rest => rest.cut('<').0).join(" ")
+}
+
+test "the answer gives a letter for each upper disc's arrow" with scenarios {
+  (options, found, sheets, letters) = each(
+    (
+      "--seed 7",
+      "Puzzle 7: just 1 of 1,728 settings makes 20",
+      "discs-1.svg, discs-2.svg",
+      "D F M",
+    ),
+    (
+      "--seed 1 --discs 3 --rings 3 --spokes 6 --no-windows",
+      "Puzzle 1: just 1 of 36 settings makes 15",
+      "discs-1.svg",
+      "D D",
+    ),
+    (
+      "--seed 1 --discs 6 --rings 3 --spokes 8",
+      "Puzzle 1: just 1 of 32,768 settings makes 15",
+      "discs-1.svg, discs-2.svg",
+      "C D F D E",
+    ),
+    (
+      "--seed 1 --discs 5 --spokes 6 --target 7",
+      "Puzzle 1: just 1 of 1,296 settings makes 7",
+      "discs-1.svg, discs-2.svg",
+      "D B D B",
+    ),
+    (
+      "--seed 1 --target 5",
+      "Puzzle 1: just 1 of 1,728 settings makes 5",
+      "discs-1.svg, discs-2.svg",
+      "B C H",
+    ),
+  )
+
+  with_tool(() => {
+    expect run_command("toy {options}")
+      == CommandResult { stdout: "{found} on every spoke.\nSaved {sheets}, answer.svg\n" }
+    expect letters_in(saved("toy/answer.svg")) == letters
+    expect not saved("toy/answer.svg").contains("clockwise")
+  })
+}
+
 test "the options in the footer make the same puzzle again" with scenarios {
   options = each("", "--discs 3 --rings 2 --spokes 7 --low 5 --high 30 --target 40 --no-windows")
   with_tool(() => {
