@@ -1,9 +1,12 @@
 #!/usr/bin/env python3
 """Does what a visitor would, knowing only the saved pictures: cuts along the black lines, stacks
-the discs and tries every setting. Then compares the one that works with the answer sheet."""
+the discs and tries every setting. Then compares the one that works with the answer sheet, and
+follows its directions on the pinned toy."""
 import glob
 import itertools
 import os
+import random
+import re
 import subprocess
 from typing import NamedTuple
 
@@ -46,6 +49,15 @@ def rim_labels(disc):
 
 def number_labels(disc):
     return [each for each in disc.all(Label) if each.font != "monospace" and each.text.isdigit()]
+
+
+def spoke_letters(disc):
+    return [each for each in disc.all(Label) if each.font != "monospace" and each.text.isupper()]
+
+
+def arrows(disc):
+    """Apart from the disc's own color, these are the only shapes that have no outline."""
+    return [path for path in disc.all(Path)[1:] if path.stroke is None]
 
 
 def hub_labels(disc):
@@ -281,6 +293,51 @@ def check_answer_sheet(page, printed, discs, solution, radii, recipe):
         assert [name, caption] == [label.text for label in below if label.text in names + captions]
 
 
+def caption_of(page, number):
+    """Returns the lines that are under a disc's name on the answer sheet."""
+    [name] = [label for label in page.all(Label) if label.text == f"Disc {number}"]
+    under = [each for each in page.all(Label) if abs(each.middle - name.middle - 6j) < 5]
+    return read_down(under)
+
+
+def is_uncovered(points, disc, steps, spokes):
+    """Whether these points of the table are clear of a disc that's turned this far."""
+    back = picture.turn(-360 * steps / spokes)
+    return not any(sum(winding(loop, point * back) for loop in cut_lines(disc)) for point in points)
+
+
+def follow_directions(page, printed, start, spokes):
+    """Does what the stall would with a toy that comes back pinned, in the setting `start`. It goes
+    only by marks that can be brought into sight, and returns the setting that it ends with."""
+    setting, spoke = list(start), picture.turn(360 / spokes)
+    for number in range(2, len(printed) + 1):
+        caption = " ".join(caption_of(page, number))
+        told = re.fullmatch(r"(\w+) arrow to (\w)", caption)
+        assert told, f"'{caption}' names nothing that can be seen with the pin in"
+
+        # The disc's number is on its hub, so it has to be found by its color.
+        colors = [picture.color_name(disc.marks[0].fill) for disc in printed]
+        [index] = [index for index, color in enumerate(colors) if color == told[1]]
+        assert index == number - 1, "setting this disc would disturb one that's already set"
+
+        [letter] = [label for label in spoke_letters(printed[0]) if label.text == told[2]]
+        for upper, steps in zip(printed[1:], setting[1:]):
+            box = [corner * spoke ** setting[0] for corner in letter.corners()]
+            assert is_uncovered(box, upper, steps, spokes), "a letter is covered"
+
+        [arrow] = arrows(printed[index])
+        [corners] = arrow.lines
+        toward = letter.middle * spoke ** setting[0] / max(corners, key=abs)
+        setting[index] = spokes_turned(degrees_of(toward), spokes)
+
+        placed = [corner * spoke ** setting[index] for corner in corners]
+        for above in range(index + 1, len(printed)):
+            aside = (n for n in range(spokes) if is_uncovered(placed, printed[above], n, spokes))
+            setting[above] = next(aside, None)
+            assert setting[above] is not None, "no turn of a higher disc uncovers the arrow"
+    return setting
+
+
 def check(recipe, tries_every_setting=True):
     print(recipe.options(), flush=True)
     subprocess.run([os.environ["PROGRAM"], "toy", *recipe.options().split()], check=True)
@@ -312,6 +369,11 @@ def check(recipe, tries_every_setting=True):
     assert totals(discs, solution, spokes) == {target}, "the answer doesn't work"
     assert solution[0] == 0 and all(solution[1:]), "a disc is solved as printed"
     check_answer_sheet(answer, printed, discs, solution, radii, recipe)
+
+    start = random.Random(recipe.options()).choices(range(spokes), k=count)
+    reached = follow_directions(answer, printed, start, spokes)
+    assert totals(discs, reached, spokes) == {target}, "the directions don't solve the toy"
+
     if tries_every_setting:
         settings = itertools.product([0], *[range(spokes)] * (count - 1))
         assert [each for each in settings if totals(discs, each, spokes) == {target}] == [solution]

@@ -1,5 +1,6 @@
 """Reads an SVG file as the marks that a printer would put on paper, in millimeters. It refuses any
 element, attribute or command that it doesn't know, so that none can change a picture unnoticed."""
+import colorsys
 import math
 import re
 import xml.etree.ElementTree as ElementTree
@@ -179,11 +180,22 @@ def read(name):
     return page
 
 
-def brightness(color):
-    """Returns 0 for black and 1 for white."""
+def red_green_blue(color):
     assert re.fullmatch(r"#([0-9a-f]{3}){1,2}", color), f"{color} isn't a solid color"
     digits = color[1:] if len(color) == 7 else "".join(digit * 2 for digit in color[1:])
-    return sum(bytes.fromhex(digits)) / (3 * 255)
+    return [byte / 255 for byte in bytes.fromhex(digits)]
+
+
+def brightness(color):
+    """Returns 0 for black and 1 for white."""
+    return sum(red_green_blue(color)) / 3
+
+
+def color_name(color):
+    """Returns what a person would call a pale color, going by its hue."""
+    hue = 360 * colorsys.rgb_to_hsv(*red_green_blue(color))[0]
+    ends = {20: "pink", 40: "orange", 70: "yellow", 170: "green", 250: "blue", 310: "purple"}
+    return next((name for end, name in ends.items() if hue < end), "pink")
 
 
 def is_black(color):
