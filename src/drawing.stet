@@ -1,6 +1,6 @@
 // Draws one disc at full size, around the origin.
 import markup
-import ./grid { SpokeCount, step }
+import ./grid { SpokeCount, spoke_letter, step }
 import ./outline { Corner }
 import ./puzzle { Recipe, max_discs }
 import ./shape { Shape }
@@ -9,7 +9,7 @@ import ./toy { Cell, Number, Toy }
 
 const ring_width = 10
 
-// The base reaches this far past its rings, to carry the rule and to be held by.
+// The base reaches this far past its rings, to carry the letters and the rule, and to be held by.
 const rim_width = 7
 
 // These are pale, to spare ink and to keep the numbers readable.
@@ -88,34 +88,48 @@ fn cell_borders(cut_out: Shape, has_rim: Bool) -> Html {
 // Whether a number would read as a different one from across the table.
 fn needs_underline(number: Number) -> Bool { number is 6 | 9 | 66 | 68 | 86 | 89 | 98 | 99 }
 
+// Returns the line that goes under a label.
+fn underline(y: F64, size: F64, style: svg.Style) -> Html {
+  "<path d=\"M-1.5,{decimal(y + 0.53 * size)}h3\" stroke=\"{style.color}\" stroke-width=\"0.4\"/>"
+}
+
 fn number_label(number: Number, cell: Cell, spokes: SpokeCount, style: svg.Style) -> Html {
   y = -F64(ring_radius(cell.ring, spokes) + ring_width / 2)
   size = if spokes <= 14 { 5.5 } else { 4.6 }  // Two digits have to clear the scissors.
   var parts: List<Html> = [label("{number}", y, size, style)]
-  if needs_underline(number) {
-    parts.push(
-      "<path d=\"M-1.5,{decimal(y + 0.53 * size)}h3\" stroke=\"{style.color}\" stroke-width=\"0.4\"/>"
-    )
-  }
-
+  if needs_underline(number) { parts.push(underline(y, size, style)) }
   turned(spoke_angle(cell.spoke, spokes), parts)
 }
 
 // Letters are placed one by one, since some programs don't draw text on a path.
 fn curved_label(text: Str, radius_at: F64, middle: F64) -> List<Html> {
-  pitch = (3.2 / radius_at).to_degrees()
+  pitch = (1.6 / radius_at).to_degrees()
   first = middle - pitch * F64(text.size - 1) / 2.0
   var letters = List<Html>()
   for at, letter in text.char_list() {
     if letter.is_space() { continue }
-    letters.push(turned(first + pitch * F64(at), [label("{letter}", -radius_at, 4.6, :bold)]))
+    letters.push(turned(first + pitch * F64(at), [label("{letter}", -radius_at, 2.3, :bold)]))
   }
 
   letters
 }
 
-fn rim_lettering(stack: Toy, recipe: Recipe) -> Html {
-  middle = F64(radius(stack, 0)) - F64(rim_width) / 2.0
+// The rim has two lanes. These letters take the inner one, next to the spokes that they name.
+fn spoke_letters(stack: Toy) -> List<Html> {
+  y = -(F64(radius(stack, 0) - rim_width) + 2.6)
+  size = 3.8
+  List.filled_by(stack.spokes, spoke => {
+    letter = spoke_letter(spoke)
+    var parts: List<Html> = [label("{letter}", y, size, :guide)]
+
+    // As the toy turns, M and W would read as each other, and so would N and Z.
+    if letter is 'M' | 'W' | 'N' | 'Z' { parts.push(underline(y, size, :guide)) }
+    turned(spoke_angle(spoke, stack.spokes), parts)
+  })
+}
+
+fn rim_words(stack: Toy, recipe: Recipe) -> Html {
+  middle = F64(radius(stack, 0)) - 1.6
   letters = curved_label("TURN THE NUMBER RINGS", middle, 0.0)
     + curved_label("MAKE EVERY SPOKE ADD UP TO {recipe.goal.target}", middle, 180.0)
   "<g font-family=\"monospace\">{letters}</g>"
@@ -147,7 +161,9 @@ pub fn disc(stack: Toy, recipe: Recipe, index: Int, faded: [Cell] = []) -> Html 
   }
 
   var lettering = hub(index, recipe)
-  if index == 0 { lettering.push(rim_lettering(stack, recipe)) }
+  if index == 0 {
+    lettering.extend(spoke_letters(stack) + [rim_words(stack, recipe)])
+  }
 
   // The line to cut goes over the cells' borders, which would otherwise nick it.
   path = cut_path(stack, index)

@@ -18,6 +18,13 @@ pub fn step(spoke: Int, steps: Int, spokes: SpokeCount) -> Int {
   if moved < 0 { moved + spokes } else if moved >= spokes { moved - spokes } else { moved }
 }
 
+// The base's rim names each spoke. I and O are left out, since they look like numbers.
+pub fn spoke_letter(spoke: Int) -> Char {
+  require 0 <= spoke < max_spokes
+
+  Char("ABCDEFGHJKLMNPQRSTUVWXYZ"[spoke])
+}
+
 expect step(3, 2, 12) == 5
 expect step(11, 1, 12) == 0
 expect step(0, -1, 12) == 11

@@ -34,6 +34,7 @@ pub table Style | weight: Str | color: Str {
   plain         | "normal"    | "#222"
   bold          | "bold"      | "#222"
   faint         | "normal"    | "#888"
+  guide         | "bold"      | "#c00"
 }
 
 // Returns a line of text, centered on `x = 0` and on `y`.

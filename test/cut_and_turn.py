@@ -7,6 +7,7 @@ import itertools
 import os
 import random
 import re
+import string
 import subprocess
 from typing import NamedTuple
 
@@ -61,7 +62,7 @@ def arrows(disc):
 
 
 def hub_labels(disc):
-    others = rim_labels(disc) + number_labels(disc)
+    others = rim_labels(disc) + spoke_letters(disc) + number_labels(disc)
     return [label for label in disc.all(Label) if label not in others]
 
 
@@ -112,7 +113,7 @@ def reads_as_another(digits):
 
 def check_ink(disc):
     """A disc has its pale color, white borders and cut line, and over them only its words, its hole
-    and a line under each number that needs one."""
+    and a line under each number or letter that needs one."""
     color, borders, cut, *rest = disc.marks
     assert color.lines == cut.lines == cut_lines(disc) and color.stroke is None
     assert 0.7 < brightness(color.fill) < 0.95, "the paper can't be told from a window"
@@ -120,6 +121,7 @@ def check_ink(disc):
 
     underlines = [mark for mark in rest if isinstance(mark, Path)]
     ambiguous = [label for label in number_labels(disc) if reads_as_another(label.text)]
+    ambiguous += [label for label in spoke_letters(disc) if label.text in "MWNZ"]
     assert len(underlines) == len(ambiguous), "an underline is missing, or there's a stray mark"
     for underline, label in zip(underlines, ambiguous):
         [[left, right]] = underline.lines
@@ -215,6 +217,24 @@ def check_rim(base, upper, recipe):
     assert not any(map(rim_labels, upper))
 
 
+def check_letters(base, upper, spokes):
+    """Each spoke ends in its letter, which no disc covers and which stands out from the words."""
+    letters, words = spoke_letters(base), rim_labels(base)
+    alphabet = [letter for letter in string.ascii_uppercase if letter not in "IO"]
+    assert [letter.text for letter in letters] == alphabet[:spokes]
+    assert len({(each.size, each.weight, each.color, distance(each)) for each in letters}) == 1
+    assert not any(map(spoke_letters, upper))
+
+    covered = max(map(radius_of, upper))
+    words_begin = min(abs(corner) for word in words for corner in word.corners())
+    for spoke, letter in enumerate(letters):
+        assert spokes_turned(degrees_of(letter.middle / UP), spokes) == spoke
+        assert spokes_turned(letter.degrees, spokes) == spoke, "a letter is askew"
+        assert all(covered + 1 < abs(corner) < words_begin - 0.4 for corner in letter.corners())
+        assert letter.size >= 3.5 and brightness(letter.color) < 0.35, "a letter is hard to read"
+        assert all(letter.size > 1.5 * word.size and letter.color != word.color for word in words)
+
+
 def check_gives_nothing_away(sheets, printed):
     """The words are checked in full elsewhere, so this leaves nowhere to mark a decoy or a turn."""
     assert all(sheet.marks == sheet.all(Label) for sheet in sheets), "a sheet has a stray mark"
@@ -266,6 +286,7 @@ def check_answer_sheet(page, printed, discs, solution, radii, recipe):
     for disc, original in zip(page.discs, printed * 2):
         assert cut_lines(disc) == cut_lines(original)
         assert hub_labels(disc) + rim_labels(disc) == hub_labels(original) + rim_labels(original)
+        assert spoke_letters(disc) == spoke_letters(original)
     assert turns_of(page.discs, spokes) == solution * 2
 
     stack, row = page.discs[: recipe.discs], page.discs[recipe.discs :]
@@ -360,8 +381,10 @@ def check(recipe, tries_every_setting=True):
     for number, disc in enumerate(printed, 1):
         check_hub(disc, number, recipe, hub_radius)
     check_rim(base, printed[1:], recipe)
+    check_letters(base, printed[1:], spokes)
     check_gives_nothing_away(sheets, printed)
-    assert all(is_black(label.color) for disc in printed for label in disc.all(Label))
+    for disc in printed:
+        assert all(is_black(each.color) or each in spoke_letters(disc) for each in disc.all(Label))
     assert recipe.has_windows or all(len(cut_lines(disc)) == 1 for disc in printed)
 
     answer = picture.read("toy/answer.svg")
