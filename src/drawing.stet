@@ -135,6 +135,15 @@ fn rim_words(stack: Toy, recipe: Recipe) -> Html {
   "<g font-family=\"monospace\">{letters}</g>"
 }
 
+// The arrow fits between its cell's number and the disc's edge. It's solid, in the letters' color,
+// so that nobody takes it for a line to cut.
+fn arrow(cut_out: Shape) -> Html {
+  outer = F64(ring_radius(cut_out.reach(), cut_out.spokes()))
+  (tip, back) = (decimal(0.7 - outer), decimal(2.6 - outer))
+  triangle: Html = "<path d=\"M0,{tip}L1.5,{back}h-3L0,{tip}Z\" fill=\"{svg.Style.guide.color}\"/>"
+  turned(spoke_angle(cut_out.arrow_spoke(), cut_out.spokes()), [triangle])
+}
+
 // Only the top disc's hub stays in sight, so it repeats the rule.
 fn hub(disc: Int, recipe: Recipe) -> List<Html> {
   pin: Html = "<circle class=\"pin\" r=\"1.5\" fill=\"#fff\" stroke=\"#222\" stroke-width=\"0.3\"/>"
@@ -163,6 +172,8 @@ pub fn disc(stack: Toy, recipe: Recipe, index: Int, faded: [Cell] = []) -> Html 
   var lettering = hub(index, recipe)
   if index == 0 {
     lettering.extend(spoke_letters(stack) + [rim_words(stack, recipe)])
+  } else {
+    lettering.push(arrow(cut_out))
   }
 
   // The line to cut goes over the cells' borders, which would otherwise nick it.

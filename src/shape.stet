@@ -103,6 +103,19 @@ pub fn Shape.paper_cells(self) -> List<(Int, Int)> {
   cells
 }
 
+// Returns the spoke that has an upper disc's arrow: the first with paper in the outermost ring.
+// Only the cuts decide it, so it tells a visitor nothing new.
+pub fn Shape.arrow_spoke(self) -> Int {
+  claim 0 <= result < @spokes() and @has_paper(@reach() - 1, result)
+  claim every spoke in 0..result { not @has_paper(@reach() - 1, spoke) }
+
+  for spoke in 0..@spokes() {
+    if @has_paper(@reach() - 1, spoke) { return spoke }
+  }
+
+  panic("carving leaves at least half of each ring")
+}
+
 // Cuts a cell away and returns true, unless that would leave a weak spot.
 pub fn Shape.try_cut(edit self, ring: Int, spoke: Int) -> Bool {
   require 0 <= ring < @reach(), 0 <= spoke < @spokes()

@@ -22,3 +22,12 @@ test "a notch may run all the way to the hub" {
   expect shape.try_cut(2, 4) and shape.try_cut(1, 4) and shape.try_cut(0, 4)
   expect shape.has_paper(-1, 4) and not shape.has_paper(3, 0)
 }
+
+test "the arrow is on the outermost ring's first cell of paper" {
+  var shape = whole(2, 8)
+  expect shape.try_cut(0, 0) and shape.arrow_spoke() == 0
+
+  shape = whole(2, 8)
+  expect shape.try_cut(1, 0) and shape.arrow_spoke() == 1
+  expect shape.try_cut(1, 1) and shape.arrow_spoke() == 2
+}

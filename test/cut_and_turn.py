@@ -112,14 +112,14 @@ def reads_as_another(digits):
 
 
 def check_ink(disc):
-    """A disc has its pale color, white borders and cut line, and over them only its words, its hole
-    and a line under each number or letter that needs one."""
+    """A disc has its pale color, white borders and cut line, and over them only its words, its
+    hole, its arrow and a line under each number or letter that needs one."""
     color, borders, cut, *rest = disc.marks
     assert color.lines == cut.lines == cut_lines(disc) and color.stroke is None
     assert 0.7 < brightness(color.fill) < 0.95, "the paper can't be told from a window"
     assert (borders.fill, borders.stroke) == ("none", "#fff")
 
-    underlines = [mark for mark in rest if isinstance(mark, Path)]
+    underlines = [mark for mark in rest if isinstance(mark, Path) and mark not in arrows(disc)]
     ambiguous = [label for label in number_labels(disc) if reads_as_another(label.text)]
     ambiguous += [label for label in spoke_letters(disc) if label.text in "MWNZ"]
     assert len(underlines) == len(ambiguous), "an underline is missing, or there's a stray mark"
@@ -235,6 +235,26 @@ def check_letters(base, upper, spokes):
         assert all(letter.size > 1.5 * word.size and letter.color != word.color for word in words)
 
 
+def check_arrow(disc, radii, spokes):
+    """It's a solid, colored triangle that points outward, between the number and the cut of the
+    outermost ring's first cell. Only the cuts decide that, so it can't hint at the answer."""
+    [arrow] = arrows(disc)
+    [[tip, right, left, end]] = arrow.lines
+    assert end == tip and not is_black(arrow.fill) and brightness(arrow.fill) < 0.35
+
+    cells = numbers_by_cell(disc, radii, spokes)
+    outermost = max(ring for ring, _ in cells)
+    number = cells[min(cell for cell in cells if cell[0] == outermost)]
+    outward = number.middle / abs(number.middle)
+    tip, right, left = tip / outward, right / outward, left / outward
+    assert abs(tip.imag) < 0.01 and abs(right - left.conjugate()) < 0.01, "the arrow is askew"
+    assert tip.real - left.real > 1.8 and abs(right - left) > 2.5, "the arrow is hard to see"
+    assert left.real > abs(number.middle) + 0.36 * number.size + 0.4, "it touches the number"
+    assert tip.real < radius_of(disc) - 0.65, "the scissors would take the arrow's tip"
+    sides = [corner * outward for corner in (left - 1j, right + 1j)]
+    assert not any(is_uncovered([side], disc, 0, spokes) for side in sides), "it's near a cut"
+
+
 def check_gives_nothing_away(sheets, printed):
     """The words are checked in full elsewhere, so this leaves nowhere to mark a decoy or a turn."""
     assert all(sheet.marks == sheet.all(Label) for sheet in sheets), "a sheet has a stray mark"
@@ -286,7 +306,7 @@ def check_answer_sheet(page, printed, discs, solution, radii, recipe):
     for disc, original in zip(page.discs, printed * 2):
         assert cut_lines(disc) == cut_lines(original)
         assert hub_labels(disc) + rim_labels(disc) == hub_labels(original) + rim_labels(original)
-        assert spoke_letters(disc) == spoke_letters(original)
+        assert spoke_letters(disc) == spoke_letters(original) and arrows(disc) == arrows(original)
     assert turns_of(page.discs, spokes) == solution * 2
 
     stack, row = page.discs[: recipe.discs], page.discs[recipe.discs :]
@@ -382,6 +402,9 @@ def check(recipe, tries_every_setting=True):
         check_hub(disc, number, recipe, hub_radius)
     check_rim(base, printed[1:], recipe)
     check_letters(base, printed[1:], spokes)
+    assert not arrows(base)
+    for disc in printed[1:]:
+        check_arrow(disc, radii, spokes)
     check_gives_nothing_away(sheets, printed)
     for disc in printed:
         assert all(is_black(each.color) or each in spoke_letters(disc) for each in disc.all(Label))
