@@ -4,7 +4,6 @@
 - The spec gives no sizes. I took 2 to 6 discs, 2 to 6 rings, 4 to 24 spokes and numbers from 0 to 99, since the largest such toy just fits a sheet with cells that can be read and cut, and all its settings can still be tried. Is a larger toy wanted?
 - I read "the same range" as the range that the numbers are drawn from. A decoy may then be larger or smaller than every real number that happened to be drawn, as it is in 1 of 200 usual toys, and 2 of 3 with `--low 0 --high 99`. Forbidding that would tell a visitor that the toy's largest number is real. Is that the right reading?
 - With many discs, few spokes and only two sizes of number, refusing the designs that have a second answer skews the decoys, which breaks rule 4. It shows most within one disc. With `--discs 5 --spokes 6 --target 5`, 75% of the 1s on disc 4 are real, and 66% of the 2s. With `--discs 6 --rings 3 --spokes 5 --target 4 --no-windows`, which seldom finds a puzzle, 3% of the 1s on the base are real, and 20% of the 2s. The usual recipe shows no skew. Refusing such recipes, or drawing decoys another way, would stop their printed footers from giving the answer back. Should they be refused?
-- The answer sheet counts each turn from the writing on that disc's hub, but once the toy is pinned, only the top hub can be seen. The stall then has to match the pictures, or take the pin out. Should the directions say so, or each disc have a mark on its edge?
 - On the largest toy, the numbers on the answer's small discs are under 1 mm high, which is too small to pick out the decoys on paper. The solved toy above them can be read. Should large toys get a second answer sheet?
 
 ## Rules that must always hold
@@ -13,7 +12,8 @@
 3. Each disc stays in one piece when I cut it out.
 4. I can't tell a decoy by its size.
 5. The toy that I print and pin together is the one that was checked, and the answer sheet shows that toy.
-6. The sheets that I hand to a visitor don't give the answer away.
+6. The sheets that I hand to a visitor don't give the answer away, and their letters and arrows tell nothing about it.
+7. On a pinned toy, following the answer's directions always reaches the one answer.
 
 ## Other rules
 - A target that only equal numbers could make is refused, since every setting would then win.
@@ -22,5 +22,8 @@
 - Every ring of an upper disc has a gap, so each number can be brought into sight. At most half of a ring is cut, no gap is over two cells wide, and paper overhangs a gap by at most one cell.
 - In the answer, every disc shows a number, every disc but the top one hides a decoy, and every disc but the base is turned from the way that it's printed.
 - In a disc's cells, numbers that would read as others upside down are underlined: 6, 9, 66, 68, 86, 89, 98 and 99. A 1 has a flag, so 16, 18 and 19 aren't. All that isn't on a disc is printed upright, including the answer's totals.
+- The base's rim has a red letter at the end of each spoke: A at the top as printed, then clockwise, without I and O. M, N, W and Z are underlined. The rim's words are smaller, black and farther out, and give the target.
+- Each upper disc has one solid red arrow that points outward, clear of the number and the cuts. It's in the outermost ring's first cell of paper, counting clockwise from the top cell as printed.
+- From the base up, the discs are yellow, blue, pink, green, purple and orange. The answer's caption for an upper disc gives its number, its color and its arrow's letter, and its pictures show the letters and arrows.
 - Saving first removes `answer.svg` and `discs-1.svg` to `discs-6.svg`, and no other file, so a save that fails can lose the earlier puzzle. The answer is saved last, so a folder without it holds an unfinished set.
 - Anyone who has the program can get the answer from a sheet's footer. That's how the stall replaces a lost one, so the same options have to give the same puzzle in later versions.

@@ -2,7 +2,7 @@
 import markup
 import ./grid { SpokeCount, spoke_letter, step }
 import ./outline { Corner }
-import ./puzzle { Recipe, max_discs }
+import ./puzzle { Recipe }
 import ./shape { Shape }
 import ./svg { decimal, label, polar, turned }
 import ./toy { Cell, Number, Toy }
@@ -12,8 +12,18 @@ const ring_width = 10
 // The base reaches this far past its rings, to carry the letters and the rule, and to be held by.
 const rim_width = 7
 
-// These are pale, to spare ink and to keep the numbers readable.
-const colors: [Str; max_discs] = ["#ffe9a8", "#b5e0f2", "#ffc2b8", "#c4e8b0", "#dccbf5", "#ffd3a0"]
+// These are pale, to spare ink and to keep the numbers readable. The answer sheet prints their
+// names, since a pinned toy's discs can only be told apart by color.
+pub table Color | fill: Str {
+  yellow        | "#ffe9a8"
+  blue          | "#b5e0f2"
+  pink          | "#ffc2b8"
+  green         | "#c4e8b0"
+  purple        | "#dccbf5"
+  orange        | "#ffd3a0"
+}
+
+pub fn color(disc: Int) -> Color { Color.all[disc] }
 
 // Returns the radius of a ring's inner edge. With many spokes the hub grows, so that the innermost
 // cells stay 8 mm wide.
@@ -180,7 +190,7 @@ pub fn disc(stack: Toy, recipe: Recipe, index: Int, faded: [Cell] = []) -> Html 
   path = cut_path(stack, index)
   """
     <g class="disc">
-    <path d="{path}" fill="{colors[index]}"/>
+    <path d="{path}" fill="{color(index).fill}"/>
     {cell_borders(cut_out, index == 0)}
     <path class="cut" d="{path}" fill="none" stroke="#222" stroke-width="0.5" stroke-linejoin="round"/>
     <g class="numbers">

@@ -1,7 +1,7 @@
 // Designs toys at random until one has a single answer.
 import random { Rng }
 import ./carve { Openings }
-import ./grid { SpokeCount, max_rings, max_spokes }
+import ./grid { SpokeCount, max_rings, max_spokes, step }
 import ./numbers { Goal, could_be_real }
 import ./search { has_only_answer }
 import ./shape { Reach, Shape }
@@ -81,6 +81,13 @@ pub fn Puzzle.decoys(self) -> List<Cell> {
   claim every cell: Cell { result.has(cell) == is_hidden(@toy, @answer, cell) }
 
   @toy.printed_cells().filter(cell => @toy.hides(@answer, cell))
+}
+
+// Returns the spoke of the base that an upper disc's arrow points to in the answer.
+pub fn Puzzle.arrow_target(self, disc: Int) -> Int {
+  require 1 <= disc < @toy.discs.size
+
+  step(@toy.discs[disc].shape.arrow_spoke(), @answer[disc], @toy.spokes)
 }
 
 // Some recipes have no puzzle at all, such as many discs with only two sizes of number.

@@ -1,6 +1,7 @@
 // The pages to print.
 import markup
 import ./drawing
+import ./grid { spoke_letter }
 import ./layout { Radius }
 import ./puzzle { Puzzle, Recipe }
 import ./svg { label }
@@ -77,6 +78,20 @@ fn solved_toy(made: Puzzle) -> Html {
   svg.moved(0, 110, [svg.moved(0, 0, discs, scale)] + totals)
 }
 
+// Returns what's written under a small disc. A pinned toy's hubs are covered, so this can't refer
+// to their writing.
+fn caption(made: Puzzle, disc: Int) -> List<Html> {
+  lines: List<Text> = if disc == 0 {
+    ["held still"]
+  } else {
+    [drawing.color(disc).name, "arrow to {spoke_letter(made.arrow_target(disc))}"]
+  }
+
+  var labels: List<Html> = [label("Disc {disc + 1}", 32.0, 3.4, :bold)]
+  for at, line in lines { labels.push(label(line, 36.0 + 3.8 * F64(at), 3.0)) }
+  labels
+}
+
 // Returns a row of small discs, each turned as it lies in the answer, with its decoys faded.
 fn discs_taken_apart(made: Puzzle) -> List<Html> {
   stack = made.toy
@@ -88,13 +103,9 @@ fn discs_taken_apart(made: Puzzle) -> List<Html> {
   var row = List<Html>(), left = -(scale * radii.sum() + gaps / 2.0)
   for index, turn in made.answer {
     picture = drawing.disc(stack, made.recipe, index, faded: made.decoys())
-    caption = if index == 0 { "held still" } else { "{turn} clockwise" }
     middle = (left + scale * radii[index]).round().to_int() else panic("it's on the page")
-    row.push(svg.moved(middle, 222, [
-      svg.moved(0, 0, [svg.turned(drawing.spoke_angle(turn, stack.spokes), [picture])], scale),
-      label("Disc {index + 1}", 32.0, 3.4, :bold),
-      label(caption, 36.5, 3.0),
-    ]))
+    small = svg.moved(0, 0, [svg.turned(drawing.spoke_angle(turn, stack.spokes), [picture])], scale)
+    row.push(svg.moved(middle, 222, [small] + caption(made, index)))
     left += 2.0 * scale * radii[index] + gap
   }
 
@@ -104,8 +115,8 @@ fn discs_taken_apart(made: Puzzle) -> List<Html> {
 // This one stays at the stall.
 pub fn answer_sheet(made: Puzzle) -> Text {
   directions: List<Text> = [
-    "Start with the writing on every hub upright, and turn each disc by the number of spokes given below it.",
-    "The faint numbers on the small discs are the decoys.",
+    "Set the discs in order from disc 2 upward. Hold the lower ones still, and point each arrow to its letter.",
+    "Turn higher discs aside if they cover an arrow. The faint numbers on the small discs are the decoys.",
   ]
 
   pictures = [solved_toy(made)] + discs_taken_apart(made)

@@ -3,11 +3,18 @@ import ./samples { designed, usual }
 const faint_number = "font-size=\"5.5\" font-weight=\"normal\""
 const bold_number = "font-size=\"5.5\" font-weight=\"bold\""
 
-test "the answer gives each spoke's total and each disc's turn" {
-  made = designed(usual(3))
+fn words_of(line: Html) -> Text { line.text().trim_suffix("</text>").split('>').list()[1] }
+
+test "the answer gives each spoke's total and each disc's color and letter" {
+  made = designed(usual(7))
   page = answer_sheet(made)
   expect page.count(">= 20<") == 12
-  for turn in made.answer[1..] { expect page.contains(">{turn} clockwise<") }
+  expect [0, 1, 2, 3].map(disc => caption(made, disc).map(line => words_of(line)).join(", ")) == [
+    "Disc 1, held still",
+    "Disc 2, blue, arrow to D",
+    "Disc 3, pink, arrow to F",
+    "Disc 4, green, arrow to M",
+  ]
 }
 
 test "the answer fades all but one number for each place" {

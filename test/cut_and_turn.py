@@ -94,6 +94,12 @@ def radius_on_page(disc):
     return radius_of(disc) * abs(disc.frame.factor)
 
 
+def is_uncovered(points, disc, steps, spokes):
+    """Whether these points of the table are clear of a disc that's turned this far."""
+    back = picture.turn(-360 * steps / spokes)
+    return not any(sum(winding(loop, point * back) for loop in cut_lines(disc)) for point in points)
+
+
 def check_turns_true(disc):
     """The hole is at the origin, and each cut goes either around it or straight toward it."""
     [hole] = disc.all(Circle)
@@ -299,6 +305,13 @@ def check_fading(row, seen, radii, spokes):
             assert look == expected, "the wrong numbers are faded"
 
 
+def caption_of(page, number):
+    """Returns the lines that are under a disc's name on the answer sheet."""
+    [name] = [label for label in page.all(Label) if label.text == f"Disc {number}"]
+    column = [each for each in page.all(Label) if abs(each.middle.real - name.middle.real) < 0.01]
+    return read_down([each for each in column if 0 < each.middle.imag - name.middle.imag < 10])
+
+
 def check_answer_sheet(page, printed, discs, solution, radii, recipe):
     """It has the whole toy, and then each disc by itself over a caption."""
     spokes = recipe.spokes
@@ -318,33 +331,25 @@ def check_answer_sheet(page, printed, discs, solution, radii, recipe):
     # A caption may be wider than its disc, but stays out of the quarter inch that printers miss.
     check_layout(page, stack[:1] + row, words, gap=2, words_margin=6.35)
 
-    captions = [f"{steps} clockwise" if steps else "held still" for steps in solution]
+    # Following the directions shows whether the colors and the letters are the right ones.
+    colors, letters = zip(*(caption_of(page, index + 1) for index in range(1, recipe.discs)))
     names = [f"Disc {index + 1}" for index in range(recipe.discs)]
     assert read_down(words) == [
         f"The answer to puzzle {recipe.seed}",
-        "Start with the writing on every hub upright, "
-        "and turn each disc by the number of spokes given below it.",
+        "Set the discs in order from disc 2 upward. "
+        "Hold the lower ones still, and point each arrow to its letter.",
+        "Turn higher discs aside if they cover an arrow. "
         "The faint numbers on the small discs are the decoys.",
         *names,
-        *captions,
+        "held still",
+        *colors,
+        *letters,
         f"Made with {recipe.options()}",
     ], "the answer sheet has the wrong words"
-    for disc, name, caption in zip(row, names, captions):
+    assert caption_of(page, 1) == ["held still"]
+    for disc, name in zip(row, names):
         below = [label for label in words if abs(label.middle.real - disc.frame.origin.real) < 1]
-        assert [name, caption] == [label.text for label in below if label.text in names + captions]
-
-
-def caption_of(page, number):
-    """Returns the lines that are under a disc's name on the answer sheet."""
-    [name] = [label for label in page.all(Label) if label.text == f"Disc {number}"]
-    under = [each for each in page.all(Label) if abs(each.middle - name.middle - 6j) < 5]
-    return read_down(under)
-
-
-def is_uncovered(points, disc, steps, spokes):
-    """Whether these points of the table are clear of a disc that's turned this far."""
-    back = picture.turn(-360 * steps / spokes)
-    return not any(sum(winding(loop, point * back) for loop in cut_lines(disc)) for point in points)
+        assert [name] == [label.text for label in below if label.text in names]
 
 
 def follow_directions(page, printed, start, spokes):
