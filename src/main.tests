@@ -154,6 +154,25 @@ test "options out of range are refused" with scenarios {
   })
 }
 
+test "five or six discs need a target well inside the possible totals" with scenarios {
+  (options, complaint) = each(
+    ("--discs 6 --rings 3 --spokes 5 --target 4 --no-windows", "--target has to be from 6 to 24"),
+    ("--discs 5 --target 34", "--target has to be from 7 to 33"),
+    ("--discs 5 --target 6", "--target has to be from 7 to 33"),
+    ("--discs 5 --rings 2 --high 4 --target 6", "--target has to be from 5 to 5"),
+    ("--discs 5 --high 2", "5 discs need a wider range or more rings"),
+    ("--discs 6 --rings 5 --high 2 --target 8", "6 discs need a wider range or more rings"),
+  )
+
+  with_tool(() => {
+    expect run_command("toy --seed 2").exit_code == 0
+    before = puzzle_in("toy")
+    refused = run_command("toy --seed 1 {options}")
+    expect refused.exit_code == 2 and refused.stdout == "" and refused.stderr.contains(complaint)
+    expect puzzle_in("toy") == before
+  })
+}
+
 test "when no design has one answer, it says so and keeps the last puzzle" with scenarios {
   with_tool(() => {
     expect run_command("toy --seed 1").exit_code == 0
