@@ -1,5 +1,7 @@
 // These tests run the real main on a simulated machine.
 import server/scenarios { CommandResult, check_concurrent, read_file, run_command, write_file }
+import ./carve
+import ./guessing
 
 fn with_tool(scene: fn()) {
   scenarios.run(main, autostart: false, files: [("toy/notes.txt", "mine")], scene)
@@ -170,6 +172,26 @@ test "five or six discs need a target well inside the possible totals" with scen
     refused = run_command("toy --seed 1 {options}")
     expect refused.exit_code == 2 and refused.stdout == "" and refused.stderr.contains(complaint)
     expect puzzle_in("toy") == before
+  })
+}
+
+// Sizes tell the most with many discs, few rings, five spokes and the most extreme target that the
+// command allows. A slight skew remains, so the answer needn't be right in the middle.
+test "no recipe lets sizes put the answer among the first guesses" with scenarios {
+  set_time_limit(120s)
+  (discs, rings) = (DiscCount(each(4..=6)), RingCount(each(2..=4)))
+  openings = each(carve.Openings.all)
+  (extreme, inward) = each((rings, 1), (9 * rings, -1))
+  with_tool(() => {
+    goal = Goal { rings, low: 1, high: 9, target: extreme }
+    var recipe = Recipe { seed: 0, discs, spokes: 5, goal, openings }
+    while run_command("toy {sheets.options_for(recipe)}").exit_code == 2 {
+      recipe.goal.target += inward
+    }
+
+    toys =
+      List.filled_by(300, seed => Recipe { ..recipe, seed: u32(seed) }).filter_map(puzzle.design)
+    expect guessing.median_place(toys) > 1.0 / 6.0
   })
 }
 

@@ -1,0 +1,60 @@
+// A visitor who has seen other toys of a recipe, and guesses the answer from sizes alone.
+import ./puzzle { Puzzle }
+import ./toy { Toy }
+
+// For each disc and size, how much that size raises the log odds that a number there is real.
+fn hints_from(seen: [Puzzle]) -> List<List<F64>> {
+  recipe = seen[0].recipe
+  var real = List.filled(recipe.discs, List.filled(recipe.goal.high + 1, 1.0))
+  var decoys = copy real
+  for made in seen {
+    for cell in made.toy.printed_cells() {
+      edit counts = if made.toy.hides(made.answer, cell) { decoys } else { real }
+      counts[cell.disc][made.toy.number(cell)] += 1.0
+    }
+  }
+
+  List.filled_by(recipe.discs, disc => {
+    usual_odds = real[disc].sum() / decoys[disc].sum()
+    List.filled_by(
+      real[disc].size,
+      size => (real[disc][size] / decoys[disc][size] / usual_odds).ln(),
+    )
+  })
+}
+
+fn score(stack: Toy, setting: [Int], hints: [List<F64>]) -> F64 {
+  var total = 0.0
+  for ring in 0..stack.rings {
+    for spoke in 0..stack.spokes {
+      cell = stack.cell_seen(setting, ring, spoke)
+      total += hints[cell.disc][stack.number(cell)]
+    }
+  }
+
+  total
+}
+
+// Returns the share of the settings that would be tried before the answer. A tie counts as half.
+fn answer_place(made: Puzzle, hints: [List<F64>]) -> F64 {
+  (discs, spokes) = (made.recipe.discs, made.recipe.spokes)
+  to_beat = score(made.toy, made.answer, hints)
+  settings = spokes.pow(discs - 1)
+  var setting = List.filled(discs, 0), ahead = 0.0
+  for code in 0..settings {
+    for disc in 1..discs { setting[disc] = code / spokes.pow(disc - 1) % spokes }
+    lead = score(made.toy, setting, hints) - to_beat
+    if lead.abs() < 1e-9 { ahead += 0.5 } else if lead > 0.0 { ahead += 1.0 }
+  }
+
+  ahead / F64(settings)
+}
+
+// Learns from half of the toys, and returns the answer's median place in the others. That's 0.5 if
+// sizes tell nothing, and near 0 if they give the answer away.
+pub fn median_place(toys: [Puzzle]) -> F64 {
+  half = toys.size / 2
+  hints = hints_from(toys[..half])
+  places = toys[half..].map(made => answer_place(made, hints)).sorted_by(place => place)
+  places[places.size / 2]
+}
