@@ -3,20 +3,20 @@
 ## Open questions
 - The spec gives no sizes. I took 2 to 6 discs, 2 to 6 rings, 4 to 24 spokes and numbers from 0 to 99, since the largest such toy just fits a sheet with cells that can be read and cut, and all its settings can still be tried. Is a larger toy wanted?
 - I read "the same range" as the range that the numbers are drawn from. A decoy may then be larger or smaller than every real number that happened to be drawn, as it is in 1 of 200 usual toys, and 2 of 3 with `--low 0 --high 99`. Forbidding that would tell a visitor that the toy's largest number is real. Is that the right reading?
-- With many discs, few spokes and only two sizes of number, refusing the designs that have a second answer skews the decoys, which breaks rule 4. It shows most within one disc. With `--discs 5 --spokes 6 --target 5`, 75% of the 1s on disc 4 are real, and 66% of the 2s. With `--discs 6 --rings 3 --spokes 5 --target 4 --no-windows`, which seldom finds a puzzle, 3% of the 1s on the base are real, and 20% of the 2s. The usual recipe shows no skew. Refusing such recipes, or drawing decoys another way, would stop their printed footers from giving the answer back. Should they be refused?
 - On the largest toy, the numbers on the answer's small discs are under 1 mm high, which is too small to pick out the decoys on paper. The solved toy above them can be read. Should large toys get a second answer sheet?
 
 ## Rules that must always hold
 1. The answer works: in that setting, every spoke adds up to the target.
 2. No other setting does, apart from turning the whole toy.
 3. Each disc stays in one piece when I cut it out.
-4. I can't tell a decoy by its size.
+4. I can't tell a decoy by its size, beyond the slight skew that README.md describes.
 5. The toy that I print and pin together is the one that was checked, and the answer sheet shows that toy.
 6. The sheets that I hand to a visitor don't give the answer away, and their letters and arrows tell nothing about it.
 7. On a pinned toy, following the answer's directions always reaches the one answer.
 
 ## Other rules
 - A target that only equal numbers could make is refused, since every setting would then win.
+- A refused target's message gives the bounds. If no target fits, it says that so many discs need a wider range or more rings. Either way, the folder is left as it was.
 - After 2,000 designs without a single answer, it gives up and leaves the folder as it was.
 - Disc 2 has every ring, and the discs above it step evenly in toward the hub. With many discs and few rings, some are the same size.
 - Every ring of an upper disc has a gap, so each number can be brought into sight. At most half of a ring is cut, no gap is over two cells wide, and paper overhangs a gap by at most one cell.

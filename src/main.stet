@@ -23,13 +23,23 @@ data Options {
 
 Options is cli.Cli { folder as "FOLDER" }
 
-// At either extreme, all the numbers would be the same and every setting would win.
+// How far the target has to be from the least and the most that a spoke could add up to. At either
+// extreme, every setting would win. Near one, so many designs with five or six discs have a second
+// answer that throwing those away skews the sizes of the decoys.
+fn target_margin(discs: DiscCount) -> Int {
+  if discs >= 5 { 3 } else { 1 }
+}
+
 fn goal_of(options: Options) -> Goal {
-  least = options.rings * options.low
-  most = options.rings * options.high
-  target = options.target else (least + most) / 2
-  if target <= least or target >= most {
-    fail cli.invalid("number-rings", "--target has to be from {least + 1} to {most - 1}")
+  lowest = options.rings * options.low + target_margin(options.discs)
+  highest = options.rings * options.high - target_margin(options.discs)
+  if lowest > highest {
+    fail cli.invalid("number-rings", "{options.discs} discs need a wider range or more rings")
+  }
+
+  target = options.target else (lowest + highest) / 2
+  if target < lowest or target > highest {
+    fail cli.invalid("number-rings", "--target has to be from {lowest} to {highest}")
   }
 
   Goal { rings: options.rings, low: options.low, high: options.high, target }

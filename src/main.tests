@@ -198,7 +198,7 @@ test "no recipe lets sizes put the answer among the first guesses" with scenario
 test "when no design has one answer, it says so and keeps the last puzzle" with scenarios {
   with_tool(() => {
     expect run_command("toy --seed 1").exit_code == 0
-    refused = run_command("toy --seed 2 --discs 6 --rings 2 --spokes 4 --high 2")
+    refused = run_command("toy --seed 1 --discs 6 --rings 2 --spokes 5 --high 4 --no-windows")
     expect refused.exit_code == 1 and refused.stderr.contains("had just one answer")
     expect saved("toy/discs-1.svg").contains(">Puzzle 1<")
   })

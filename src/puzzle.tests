@@ -157,17 +157,18 @@ test "a seed gives the puzzle that it always has" {
   ]
   expect made.answer == [0, 11, 2, 5]
 
-  // Many designs are refused before this one.
-  goal = Goal { rings: 3, low: 0, high: 1, target: 1 }
-  tight = designed(Recipe { seed: 1, discs: 5, spokes: 6, goal, openings: :notches_only })
+  // 281 designs are thrown away before this one, for an idle disc or a second answer.
+  goal = Goal { rings: 3, low: 1, high: 3, target: 6 }
+  tight = designed(Recipe { seed: 3, discs: 6, spokes: 5, goal, openings: :notches_only })
   expect tight.toy.discs.map(disc => written_out(disc)) == [
-    "100001 010001 000100",
-    "0.0001 0.01.1 0.00..",
-    "00.010 00.10. 1..00.",
-    "10.00. 00..1.",
-    ".00..0",
+    "23132 22133 22122",
+    ".1112 ..213 ..322",
+    "2.213 ..122 ..113",
+    "2211. 132..",
+    "112.3 131..",
+    "22.3.",
   ]
-  expect tight.answer == [0, 5, 2, 1, 3]
+  expect tight.answer == [0, 1, 2, 2, 1, 1]
 }
 
 test "it gives up when every setting adds up" { expect design(usual(1, target: 4)) is none }
