@@ -1,10 +1,5 @@
 # Notes
 
-## Open questions
-- The spec gives no sizes. I took 2 to 6 discs, 2 to 6 rings, 4 to 24 spokes and numbers from 0 to 99, since the largest such toy just fits a sheet with cells that can be read and cut, and all its settings can still be tried. Is a larger toy wanted?
-- I read "the same range" as the range that the numbers are drawn from. A decoy may then be larger or smaller than every real number that happened to be drawn, as it is in 1 of 200 usual toys, and 2 of 3 with `--low 0 --high 99`. Forbidding that would tell a visitor that the toy's largest number is real. Is that the right reading?
-- On the largest toy, the numbers on the answer's small discs are under 1 mm high, which is too small to pick out the decoys on paper. The solved toy above them can be read. Should large toys get a second answer sheet?
-
 ## Rules that must always hold
 1. The answer works: in that setting, every spoke adds up to the target.
 2. No other setting does, apart from turning the whole toy.
@@ -15,6 +10,8 @@
 7. On a pinned toy, following the answer's directions always reaches the one answer.
 
 ## Other rules
+- A toy has 2 to 6 discs, 2 to 6 rings, 4 to 24 spokes and numbers from 0 to 99. Its answer takes one sheet, however large the toy.
+- "The same range" is the range that the numbers are drawn from, so a decoy may be larger or smaller than every real number on its toy.
 - A target that only equal numbers could make is refused, since every setting would then win.
 - A refused target's message gives the bounds. If no target fits, it says that so many discs need a wider range or more rings. Either way, the folder is left as it was.
 - After 2,000 designs without a single answer, it gives up and leaves the folder as it was.
