@@ -25,6 +25,11 @@ pub fn spoke_letter(spoke: Int) -> Char {
   Char("ABCDEFGHJKLMNPQRSTUVWXYZ"[spoke])
 }
 
+pub proof fn letters_differ(a: Int, b: Int) {
+  require 0 <= a < b < max_spokes
+  claim spoke_letter(a) != spoke_letter(b)
+}
+
 expect step(3, 2, 12) == 5
 expect step(11, 1, 12) == 0
 expect step(0, -1, 12) == 11

@@ -90,6 +90,17 @@ pub fn Puzzle.arrow_target(self, disc: Int) -> Int {
   step(@toy.discs[disc].shape.arrow_spoke(), @answer[disc], @toy.spokes)
 }
 
+// However the base is held, the toy is solved just when every arrow points to its letter.
+pub proof fn arrows_lead_to_answer(made: Puzzle, setting: [Int]) {
+  require is_setting(made.toy, setting)
+  claim if every disc in 1..setting.size { made.arrow_target(disc) returns _ } {
+    toy.solves(made.toy, setting, made.recipe.goal.target) == every disc in 1..setting.size {
+      step(made.toy.discs[disc].shape.arrow_spoke(), setting[disc], made.toy.spokes)
+        == step(made.arrow_target(disc), setting[0], made.toy.spokes)
+    }
+  }
+}
+
 // Some recipes have no puzzle at all, such as many discs with only two sizes of number.
 pub const max_attempts = 2000
 
