@@ -38,6 +38,10 @@ spec fn has_openings(made: Toy, openings: Openings) -> Bool {
   openings is :notches_and_windows or every disc in made.discs { carve.has_no_window(disc.shape) }
 }
 
+spec fn has_gaps_and_paper(made: Toy) -> Bool {
+  every disc in 1..made.discs.size { carve.has_gaps_and_paper(made.discs[disc].shape) }
+}
+
 spec fn blends_in(disc: Disc, goal: Goal) -> Bool {
   every ring in 0..max_rings {
     every spoke in 0..max_spokes { could_be_real(goal, disc.numbers[ring][spoke]) }
@@ -69,6 +73,7 @@ pub type Puzzle {
 }
   claim has_sizes(@toy, @recipe) and has_whole_base(@toy)
   claim narrows_upward(@toy) and has_openings(@toy, @recipe.openings)
+  claim has_gaps_and_paper(@toy)
   claim has_only_answer(@toy, @recipe.goal.target, @answer)
   claim every disc in @toy.discs { blends_in(disc, @recipe.goal) }
   claim has_no_idle_disc(@toy, @answer)
@@ -86,6 +91,7 @@ pub fn Puzzle.decoys(self) -> List<Cell> {
 // Returns the spoke of the base that an upper disc's arrow points to in the answer.
 pub fn Puzzle.arrow_target(self, disc: Int) -> Int {
   require 1 <= disc < @toy.discs.size
+  claim never panics
 
   step(@toy.discs[disc].shape.arrow_spoke(), @answer[disc], @toy.spokes)
 }
@@ -93,11 +99,9 @@ pub fn Puzzle.arrow_target(self, disc: Int) -> Int {
 // However the base is held, the toy is solved just when every arrow points to its letter.
 pub proof fn arrows_lead_to_answer(made: Puzzle, setting: [Int]) {
   require is_setting(made.toy, setting)
-  claim if every disc in 1..setting.size { made.arrow_target(disc) returns _ } {
-    toy.solves(made.toy, setting, made.recipe.goal.target) == every disc in 1..setting.size {
-      step(made.toy.discs[disc].shape.arrow_spoke(), setting[disc], made.toy.spokes)
-        == step(made.arrow_target(disc), setting[0], made.toy.spokes)
-    }
+  claim toy.solves(made.toy, setting, made.recipe.goal.target) == every disc in 1..setting.size {
+    step(made.toy.discs[disc].shape.arrow_spoke(), setting[disc], made.toy.spokes)
+      == step(made.arrow_target(disc), setting[0], made.toy.spokes)
   }
 }
 
@@ -133,6 +137,7 @@ fn reach_of(disc: Int, recipe: Recipe) -> Reach {
 fn toy_of_decoys(edit rng: Rng, recipe: Recipe) -> Toy {
   claim has_sizes(result, recipe) and has_whole_base(result)
   claim narrows_upward(result) and has_openings(result, recipe.openings)
+  claim has_gaps_and_paper(result)
   claim every disc in result.discs { blends_in(disc, recipe.goal) }
 
   base = shape.whole(recipe.goal.rings, recipe.spokes)

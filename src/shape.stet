@@ -116,10 +116,18 @@ pub fn Shape.arrow_spoke(self) -> Int {
   panic("carving leaves at least half of each ring")
 }
 
+// Whether nothing has been cut from this ring, or from those inside it.
+pub spec fn is_whole_out_to(shape: Shape, ring: Int) -> Bool {
+  every inner in 0..=ring {
+    every spoke in 0..shape.spokes() { shape.has_paper(inner, spoke) }
+  }
+}
+
 // Cuts a cell away and returns true, unless that would leave a weak spot.
 pub fn Shape.try_cut(edit self, ring: Int, spoke: Int) -> Bool {
   require 0 <= ring < @reach(), 0 <= spoke < @spokes()
   claim if result { not @has_paper(ring, spoke) } else { self == old self }
+  claim if is_whole_out_to(old self, ring) and not (old self).has_paper(ring + 1, spoke) { result }
   claim @reach() == (old self).reach() and @spokes() == (old self).spokes()
   claim every other_ring in 0..=@reach() {
     every other_spoke in 0..@spokes() {
