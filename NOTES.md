@@ -1,5 +1,8 @@
 # Notes
 
+## Open questions
+- Every upper disc is turned in the answer, so its arrow never ends up at the letter that it faces as printed, which is A, B or C. A visitor who knows that can rule out one turn of each disc. The writing on the hubs already tells the same, so I took the arrows to add nothing under rule 6. Allowing unturned discs would change the puzzles that footers give. Is that acceptable?
+
 ## Rules that must always hold
 1. The answer works: in that setting, every spoke adds up to the target.
 2. No other setting does, apart from turning the whole toy.

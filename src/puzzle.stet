@@ -105,7 +105,7 @@ pub proof fn arrows_lead_to_answer(made: Puzzle, setting: [Int]) {
   }
 }
 
-// Some recipes have no puzzle at all, such as many discs with only two sizes of number.
+// Some recipes seldom or never have a puzzle, such as six discs with two rings and few spokes.
 pub const max_attempts = 2000
 
 // Returns none if no attempt had a single answer.
