@@ -1,7 +1,7 @@
 // Designs toys at random until one has a single answer.
 import random { Rng }
 import ./carve { Openings }
-import ./grid { SpokeCount, max_rings, max_spokes, step }
+import ./grid { SpokeCount, max_rings, max_spokes, spoke_letter, step }
 import ./numbers { Goal, could_be_real }
 import ./search { has_only_answer }
 import ./shape { Reach, Shape }
@@ -94,6 +94,11 @@ pub fn Puzzle.arrow_target(self, disc: Int) -> Int {
   claim never panics
 
   step(@toy.discs[disc].shape.arrow_spoke(), @answer[disc], @toy.spokes)
+}
+
+// Returns the answer as the stall would say it: each arrow's letter, from disc 2 upward.
+pub fn Puzzle.letters(self) -> List<Char> {
+  List.filled_by(@toy.discs.size - 1, at => spoke_letter(@arrow_target(at + 1)))
 }
 
 // However the base is held, the toy is solved just when every arrow points to its letter.

@@ -3,6 +3,7 @@ import ./grid { RingCount, SpokeCount, max_rings, max_spokes }
 import ./numbers { Goal }
 import ./puzzle { Puzzle, Recipe }
 import ./shape { Reach }
+import ./stock { Stock, ToyCount }
 import ./toy { Disc, Number, Toy }
 
 // Each row is a ring, from the hub outward, and a dot is a cut.
@@ -41,3 +42,7 @@ pub fn usual(seed: u32, target: Int = 20) -> Recipe {
 }
 
 pub fn designed(recipe: Recipe) -> Puzzle { puzzle.design(recipe) else panic("no puzzle") }
+
+pub fn stocked(recipe: Recipe, count: ToyCount) -> Stock {
+  stock.choose(recipe, count) else panic("no stock")
+}
