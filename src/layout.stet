@@ -6,6 +6,9 @@ const half_width = 95
 const top = 35
 const bottom = 262
 
+// Discs that end within this leave room for a footer in the top half of the sheet.
+const short_bottom = 130
+
 // Room for the scissors.
 const gap = 4
 
@@ -81,6 +84,14 @@ fn free_place(taken: [Place], sheet: Int, radius: Radius) -> Place? {
 
   none
 }
+
+// Whether this sheet's discs would fit on half of one.
+pub fn is_short(places: [Place], sheet: Int) -> Bool {
+  places.all(place => place.sheet != sheet or place.y + place.radius <= short_bottom)
+}
+
+expect is_short([Place { sheet: 0, x: 0, y: 90, radius: 40 }], 0)
+expect not is_short([Place { sheet: 0, x: 0, y: 91, radius: 40 }], 0)
 
 expect arrange([64, 57, 47, 37]).map(place => place.sheet) == [0, 0, 1, 1]
 expect arrange([93, 86, 76]).map(place => place.sheet) == [0, 1, 2]

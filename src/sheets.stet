@@ -1,9 +1,11 @@
 // The pages to print.
 import markup
+import ./collate { Extent, Part }
 import ./drawing
 import ./grid { spoke_letter }
-import ./layout { Radius }
+import ./layout { Place, Radius }
 import ./puzzle { Puzzle, Recipe }
+import ./stock { Stock }
 import ./svg { label }
 import ./toy { Toy }
 
@@ -16,13 +18,30 @@ pub fn options_for(recipe: Recipe) -> Text {
   "--seed {recipe.seed} {sizes} {values}{windows}"
 }
 
-// The footer lets the stall get a lost answer back.
-fn sheet(title: Str, directions: [Text], recipe: Recipe, pictures: [Html]) -> Text {
-  var parts: List<Html> = [label(title, 14.0, 6.5, :bold)]
-  for at, line in directions { parts.push(label(line, 21.5 + 4.5 * F64(at), 3.2)) }
-  parts.extend(pictures)
-  parts.push(label("Made with {options_for(recipe)}", 267.0, 2.6, :faint))
-  svg.page(title, parts)
+// What's printed on a sheet, or on half of one. The options let the stall get a lost answer back.
+data Contents { title: Text, directions: List<Text>, pictures: List<Html>, options: Text }
+
+const footer_y = 267
+
+fn Contents.laid_out(self, footer_at: Int) -> List<Html> {
+  var parts: List<Html> = [label(@title, 14.0, 6.5, :bold)]
+  for at, line in @directions { parts.push(label(line, 21.5 + 4.5 * F64(at), 3.2)) }
+  parts.extend(@pictures)
+  parts.push(label("Made with {@options}", F64(footer_at), 2.6, :faint))
+  parts
+}
+
+fn whole_sheet(contents: Contents) -> Html { svg.page(contents.title, contents.laid_out(footer_y)) }
+
+// The lower half is moved down this far, which puts its footer where a whole sheet's is.
+const half_height = 132
+
+fn shared_sheet(upper: Contents, lower: Contents) -> Html {
+  middle = svg.decimal(F64(svg.page_height) / 2.0)
+  line: Html = "<path d=\"M-95,{middle}h190\" fill=\"none\" stroke=\"#222\" stroke-width=\"0.3\" stroke-dasharray=\"3 2\"/>"
+  footer_at = footer_y - half_height
+  moved_down = svg.moved(0, half_height, lower.laid_out(footer_at))
+  svg.page("{upper.title}, and {lower.title}", upper.laid_out(footer_at) + [line, moved_down])
 }
 
 fn directions_to_build(recipe: Recipe) -> List<Text> {
@@ -34,27 +53,52 @@ fn directions_to_build(recipe: Recipe) -> List<Text> {
   ]
 }
 
-// These go to the visitor, so they're drawn from the toy alone and never from its answer.
+fn places_of(stack: Toy) -> List<Place> {
+  layout.arrange(List.filled_by(stack.discs.size, disc => Radius(drawing.radius(stack, disc))))
+}
+
+fn extent_of(stack: Toy) -> Extent {
+  places = places_of(stack)
+  last = places[places.size - 1].sheet
+  Extent { sheets: last + 1, ends_short: layout.is_short(places, last) }
+}
+
+// This goes to the visitor, so it's drawn from the toy alone and never from its answer.
+fn discs_to_cut(name: Str, stack: Toy, recipe: Recipe, sheet: Int) -> Contents {
+  var pictures = List<Html>()
+  for index, place in places_of(stack) {
+    if place.sheet != sheet { continue }
+    pictures.push(svg.moved(place.x, place.y, [drawing.disc(stack, recipe, index)]))
+  }
+
+  Contents {
+    title: "{name}: sheet {sheet + 1} of {extent_of(stack).sheets}",
+    directions: directions_to_build(recipe),
+    pictures,
+    options: options_for(recipe),
+  }
+}
+
 pub fn disc_sheets(stack: Toy, recipe: Recipe) -> List<Text> {
   claim 1 <= result.size <= stack.discs.size
 
-  places =
-    layout.arrange(List.filled_by(stack.discs.size, disc => Radius(drawing.radius(stack, disc))))
-  count = places[places.size - 1].sheet + 1
+  List.filled_by(extent_of(stack).sheets, sheet => {
+    whole_sheet(discs_to_cut("Turn the Number Rings", stack, recipe, sheet)).xml()
+  })
+}
 
-  var pages = List<Text>()
-  for page in 0..count {
-    var discs = List<Html>()
-    for index, place in places {
-      if place.sheet != page { continue }
-      discs.push(svg.moved(place.x, place.y, [drawing.disc(stack, recipe, index)]))
-    }
+fn part_of_stock(chosen: Stock, part: Part) -> Contents {
+  made = chosen.toys[part.toy]
+  discs_to_cut("Puzzle {made.recipe.seed}", made.toy, made.recipe, part.sheet)
+}
 
-    title = "Turn the Number Rings: sheet {page + 1} of {count}"
-    pages.push(sheet(title, directions_to_build(recipe), recipe, discs))
-  }
-
-  pages
+// Returns the visitors' sheets, in the order that they're printed.
+pub fn stock_sheets(chosen: Stock) -> List<Html> {
+  collate.cards_for(chosen.toys.map(made => extent_of(made.toy))).map(card => match card {
+    :whole(part) => whole_sheet(part_of_stock(chosen, part))
+    :halves(upper, lower) =>
+      shared_sheet(part_of_stock(chosen, upper), part_of_stock(chosen, lower))
+  })
 }
 
 // Returns the toy as it looks when it's solved, with each spoke's total beyond its end.
@@ -120,5 +164,6 @@ pub fn answer_sheet(made: Puzzle) -> Text {
   ]
 
   pictures = [solved_toy(made)] + discs_taken_apart(made)
-  sheet("The answer to puzzle {made.recipe.seed}", directions, made.recipe, pictures)
+  title = "The answer to puzzle {made.recipe.seed}"
+  whole_sheet(Contents { title, directions, pictures, options: options_for(made.recipe) }).xml()
 }

@@ -1,4 +1,5 @@
-import ./samples { designed, usual }
+import ./numbers { Goal }
+import ./samples { designed, stocked, usual }
 
 const faint_number = "font-size=\"5.5\" font-weight=\"normal\""
 const bold_number = "font-size=\"5.5\" font-weight=\"bold\""
@@ -27,4 +28,29 @@ test "a visitor's sheets don't mark the decoys" {
   pages = disc_sheets(made.toy, made.recipe).join("")
   expect pages.count(bold_number) == 4 * 12 + made.decoys().size
     and not pages.contains(faint_number)
+}
+
+// Returns what follows `start` in each label that begins with it.
+fn labels_after(start: Str, page: Html) -> List<Text> {
+  page.text().split_text("\">{start}").list()[1..].map(rest => rest.cut('<').0)
+}
+
+test "a stock's sheets name their puzzles, and short ones share" {
+  pages = stock_sheets(stocked(usual(7), 3))
+  expect pages.map(page => labels_after("Puzzle ", page).join(", ")) == [
+    "7: sheet 1 of 2, 7, 7",
+    "8: sheet 1 of 2, 8, 8",
+    "7: sheet 2 of 2, 7, 7, 8: sheet 2 of 2, 8, 8",
+    "9: sheet 1 of 2, 9, 9",
+    "9: sheet 2 of 2, 9, 9",
+  ]
+  expect pages.map(page => page.text().count("stroke-dasharray")) == [0, 0, 1, 0, 0]
+  expect labels_after("Made with ", pages[2]) == [options_for(usual(7)), options_for(usual(8))]
+}
+
+test "discs that end at 129 mm share a sheet, and those that end at 133 don't" {
+  (spokes, pages) = each((18, 1), (20, 2))
+  goal = Goal { rings: 2, low: 1, high: 9, target: 10 }
+  recipe = Recipe { ..usual(1), discs: 2, spokes: grid.SpokeCount(spokes), goal }
+  expect stock_sheets(stocked(recipe, 2)).size == pages
 }

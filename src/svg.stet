@@ -44,9 +44,9 @@ pub fn label(text: Str, y: F64, size: F64, style: Style = :plain) -> Html {
   "<text y=\"{baseline}\" font-size=\"{decimal(size)}\" font-weight=\"{style.weight}\" fill=\"{style.color}\">{text}</text>"
 }
 
-// Returns a whole file. In `parts`, `x = 0` is the middle of the page and `y = 0` is its top.
-pub fn page(title: Str, parts: [Html]) -> Text {
-  picture: Html = """
+// Returns a whole sheet. In `parts`, `x = 0` is the middle of the page and `y = 0` is its top.
+pub fn page(title: Str, parts: [Html]) -> Html {
+  """
     <svg xmlns="http://www.w3.org/2000/svg" width="{page_width}mm" height="{page_height}mm"
       viewBox="0 0 {page_width} {page_height}" font-family="Helvetica, Arial, sans-serif" text-anchor="middle">
     <title>{title}</title>
@@ -54,7 +54,6 @@ pub fn page(title: Str, parts: [Html]) -> Text {
     {moved(page_width / 2, 0, parts)}</svg>
 
     """
-  picture.xml()
 }
 
 expect polar(10.0, 0.0) == "0,-10"
