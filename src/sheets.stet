@@ -3,6 +3,7 @@ import markup
 import ./collate { Extent, Part }
 import ./drawing
 import ./grid { spoke_letter }
+import ./key
 import ./layout { Place, Radius }
 import ./puzzle { Puzzle, Recipe }
 import ./stock { Stock }
@@ -156,14 +157,27 @@ fn discs_taken_apart(made: Puzzle) -> List<Html> {
   row
 }
 
+const how_to_set = "Set the discs in order from disc 2 upward. Hold the lower ones still, and point each arrow to its letter."
+const how_to_uncover = "Turn higher discs aside if they cover an arrow."
+
 // This one stays at the stall.
 pub fn answer_sheet(made: Puzzle) -> Text {
   directions: List<Text> = [
-    "Set the discs in order from disc 2 upward. Hold the lower ones still, and point each arrow to its letter.",
-    "Turn higher discs aside if they cover an arrow. The faint numbers on the small discs are the decoys.",
+    how_to_set,
+    "{how_to_uncover} The faint numbers on the small discs are the decoys.",
   ]
-
   pictures = [solved_toy(made)] + discs_taken_apart(made)
   title = "The answer to puzzle {made.recipe.seed}"
   whole_sheet(Contents { title, directions, pictures, options: options_for(made.recipe) }).xml()
+}
+
+// So do these, which stand in for a stock's answer sheets.
+pub fn key_sheets(chosen: Stock) -> List<Html> {
+  groups = chosen.toys.chunks(key.rows_per_page).list()
+  List.filled_by(groups.size, page => whole_sheet(Contents {
+    title: "The answers: page {page + 1} of {groups.size}",
+    directions: [how_to_set, "{how_to_uncover} A puzzle's number is on its top disc."],
+    pictures: key.table_of(groups[page]),
+    options: "{options_for(chosen.recipe)} --count {chosen.toys.size}",
+  }))
 }

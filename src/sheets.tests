@@ -54,3 +54,21 @@ test "discs that end at 129 mm share a sheet, and those that end at 133 don't" {
   recipe = Recipe { ..usual(1), discs: 2, spokes: grid.SpokeCount(spokes), goal }
   expect stock_sheets(stocked(recipe, 2)).size == pages
 }
+
+// Returns the words between a page's directions and its footer.
+fn table_on(page: Html) -> Text {
+  labels = page.text().split_text("<text ").list()[4..].map(rest => rest.cut_text("</").0)
+  labels[..labels.size - 1].map(each_one => each_one.split('>').list()[1]).join(" ")
+}
+
+test "the key heads its columns, and has a row for each toy" {
+  [page] = key_sheets(stocked(usual(7), 3)) else panic("it takes one page")
+  expect table_on(page) == "Puzzle Disc 2 blue Disc 3 pink Disc 4 green 7 D F M 8 L L L 9 K F B"
+  expect labels_after("Made with ", page) == ["{options_for(usual(7))} --count 3"]
+}
+
+test "the key has 40 toys to a page" {
+  (count, rows) = each((40, "40"), (41, "40 1"))
+  pages = key_sheets(stocked(usual(1), stock.ToyCount(count)))
+  expect pages.map(page => "{(table_on(page).words().count() - 10) / 4}").join(" ") == rows
+}
