@@ -5,6 +5,7 @@ import system
 import ./grid { RingCount, SpokeCount }
 import ./numbers { Goal }
 import ./puzzle { DiscCount, Puzzle, Recipe }
+import ./saving { File }
 import ./sheets
 import ./toy { Number }
 
@@ -55,23 +56,13 @@ fn recipe_of(options: Options) -> Recipe {
   }
 }
 
-const answer_name = "answer.svg"
+fn files_of_puzzle(made: Puzzle) -> List<File> {
+  var files = List<File>()
+  for index, contents in sheets.disc_sheets(made.toy, made.recipe) {
+    files.push(File { name: saving.disc_sheet_name(index), contents })
+  }
 
-fn sheet_name(index: Int) -> Text { "discs-{index + 1}.svg" }
-
-// Returns the names of the files. An earlier puzzle's sheets are removed before any is saved, so
-// that the folder never mixes two puzzles. The answer goes first and comes last, so it marks a
-// complete set.
-fn save(made: Puzzle, folder: Path) -> List<Text> {
-  pages = sheets.disc_sheets(made.toy, made.recipe)
-  io.make_folders(folder)
-  _lock = io.lock("{folder}/")
-  io.remove("{folder}/{answer_name}")
-  for index in 0..puzzle.max_discs { io.remove("{folder}/{sheet_name(index)}") }
-
-  for index, page in pages { io.save("{folder}/{sheet_name(index)}", page) }
-  io.save("{folder}/{answer_name}", sheets.answer_sheet(made))
-  List.filled_by(pages.size, index => sheet_name(index)) + [answer_name]
+  files + [File { name: saving.answer_name, contents: sheets.answer_sheet(made) }]
 }
 
 fn main() -> u8 {
@@ -83,11 +74,12 @@ fn main() -> u8 {
     return io.report(1, "number-rings: {system.unquoted_line(message)}")
   }
 
-  names = save(made, options.folder.path()) catch e { return io.report(3, "number-rings: {e}") }
+  files = files_of_puzzle(made)
+  saving.save(files, options.folder.path()) catch e { return io.report(3, "number-rings: {e}") }
   settings = recipe.spokes.pow(recipe.discs - 1).with_commas()
   Console.print(
     "Puzzle {recipe.seed}: just 1 of {settings} settings makes {recipe.goal.target} on every spoke."
   )
-  Console.print("Saved {names.join(", ")}")
+  Console.print("Saved {files.map(file => file.name).join(", ")}")
   0
 }

@@ -104,6 +104,18 @@ test "saving removes all six sheets that a puzzle could have, and no look-alike"
   })
 }
 
+test "saving removes any file that a stock could have, and no look-alike" with scenarios {
+  removed = "toys-0001.svg toys-0042.svg toys-1000.svg toys.html answers-1.svg answers-5.svg"
+  kept = "toys-0000.svg toys-1001.svg toys-1.svg toys-0001.svg.bak toys.htm answers-0.svg "
+    + "answers-6.svg answers-01.svg"
+  with_tool(() => {
+    for name in "{removed} {kept}".words() { write_file("toy/{name}", "old") }
+    expect run_command("toy --seed 2 --discs 2 --rings 2").exit_code == 0
+    for name in removed.words() { expect read_file("toy/{name}") is none }
+    for name in kept.words() { expect saved("toy/{name}") == "old" }
+  })
+}
+
 fn puzzle_in(folder: Str) -> List<Text?> {
   ["discs-1.svg", "discs-2.svg", "answer.svg"].map(name => read_file("{folder}/{name}"))
 }

@@ -1,4 +1,7 @@
 import ./samples { designed, disc_of, small_toy, toy_of, usual }
+import ./saving
+import ./sheets
+import ./stock
 
 // A plain model: lays the discs on the table from the bottom up, and adds what's left in sight.
 fn totals_on_table(made: Toy, setting: [Int]) -> List<Int> {
@@ -125,6 +128,22 @@ test "the discs step in evenly, and share sizes when there are few rings" {
   goal = Goal { rings: grid.RingCount(rings), low: 1, high: 9, target: 5 * rings }
   made = designed(Recipe { ..usual(1), discs: DiscCount(discs), spokes: 6, goal })
   expect made.toy.discs.map(disc => "{disc.shape.reach()}").join(" ") == reaches
+}
+
+// If this fails, the next run would leave some of a large stock's sheets in the folder.
+test "no size of toy takes more sheets than saving allows for" {
+  var rng = random.new(1), most = 0
+  for discs in 2..=max_discs {
+    for rings in 2..=max_rings {
+      for spokes in 4..=max_spokes {
+        goal = Goal { rings, low: 1, high: 9, target: 5 * rings }
+        stack = toy_of_decoys(edit rng, Recipe { ..usual(1), discs, spokes, goal })
+        most = max(most, sheets.extent_of(stack).sheets)
+      }
+    }
+  }
+
+  expect most * stock.max_toys == saving.max_stock_sheets
 }
 
 test "the seed decides the puzzle" {

@@ -58,7 +58,7 @@ fn places_of(stack: Toy) -> List<Place> {
   layout.arrange(List.filled_by(stack.discs.size, disc => Radius(drawing.radius(stack, disc))))
 }
 
-fn extent_of(stack: Toy) -> Extent {
+pub fn extent_of(stack: Toy) -> Extent {
   places = places_of(stack)
   last = places[places.size - 1].sheet
   Extent { sheets: last + 1, ends_short: layout.is_short(places, last) }

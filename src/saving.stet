@@ -1,0 +1,44 @@
+// Saves a puzzle or a stock, in place of whichever was in the folder.
+import io
+import ./key
+import ./puzzle
+import ./stock
+
+pub data File { name: Text, contents: Text }
+
+pub const answer_name = "answer.svg"
+pub const print_job_name = "toys.html"
+
+pub fn disc_sheet_name(index: Int) -> Text { "discs-{index + 1}.svg" }
+pub fn stock_sheet_name(index: Int) -> Text { "toys-{(index + 1).zero_pad(4)}.svg" }
+pub fn key_name(index: Int) -> Text { "answers-{index + 1}.svg" }
+
+// The largest toy takes five sheets.
+pub const max_stock_sheets = 5 * stock.max_toys
+
+// Returns every name that a run could save.
+fn own_names() -> Set<Text> {
+  var names = Set<Text>.of([answer_name, print_job_name])
+  for index in 0..puzzle.max_discs { names.add(disc_sheet_name(index)) }
+  for index in 0..max_stock_sheets { names.add(stock_sheet_name(index)) }
+  for index in 0..stock.max_toys.ceil_div(key.rows_per_page) { names.add(key_name(index)) }
+  names
+}
+
+// An earlier run's files are all removed before any is saved, so that the folder never mixes two
+// runs. The answer, or the key's first page, goes first and has to come last in `files`, so that it
+// marks a complete set.
+pub fn save(files: [File], folder: Path) {
+  io.make_folders(folder)
+  _lock = io.lock("{folder}/")
+  io.remove("{folder}/{answer_name}")
+  io.remove("{folder}/{key_name(0)}")
+
+  names = own_names()
+  for name in io.list_names(folder) {
+    if names.has(name) { io.remove("{folder}/{name}", durable: false) }
+  }
+
+  io.sync(folder)
+  for file in files { io.save("{folder}/{file.name}", file.contents) }
+}
