@@ -72,3 +72,9 @@ test "the key has 40 toys to a page" {
   pages = key_sheets(stocked(usual(1), stock.ToyCount(count)))
   expect pages.map(page => "{(table_on(page).words().count() - 10) / 4}").join(" ") == rows
 }
+
+test "a print job has its own copy of each sheet, in order" {
+  pages = stock_sheets(stocked(usual(7), 3))
+  copies = svg.print_job("Toys", pages).split_text("<div>").list()[1..]
+  expect copies.map(rest => Text(rest.cut_text("</div>").0)) == pages.map(page => page.xml())
+}

@@ -56,6 +56,33 @@ pub fn page(title: Str, parts: [Html]) -> Html {
     """
 }
 
+// Returns a web page that prints these sheets, one to a page. It names no size of paper, so the
+// printer's own is used. Each sheet's blank foot is trimmed, since one that only just fitted on
+// Letter could spill onto a second page. Its sides are clipped for a like reason: a browser shrinks
+// what's too wide.
+pub fn print_job(title: Str, pages: [Html]) -> Text {
+  var sheets = List<Html>()
+  for sheet in pages { sheets.push("<div>{sheet}</div>\n") }
+  document: Html = """
+    <!doctype html>
+    <html lang="en">
+    <meta charset="utf-8">
+    <title>{title}</title>
+    <style>
+    @page \{ margin: 0 }
+    body \{ margin: 0 }
+    div \{ height: 271mm; overflow: hidden; break-inside: avoid }
+    div + div \{ break-before: page }
+    svg \{ display: block; margin: 0 auto }
+    </style>
+    <body>
+    {sheets}</body>
+    </html>
+
+    """
+  document.into_text()
+}
+
 expect polar(10.0, 0.0) == "0,-10"
 expect polar(10.0, 90.0) == "10,0"
 expect polar(10.0, 210.0) == "-5,8.66"
