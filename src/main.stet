@@ -1,18 +1,22 @@
 // number-rings FOLDER [OPTIONS]
 import cli
 import io
+import markup
 import system
 import ./grid { RingCount, SpokeCount }
 import ./numbers { Goal }
 import ./puzzle { DiscCount, Puzzle, Recipe }
 import ./saving { File }
 import ./sheets
+import ./stock { ToyCount }
+import ./svg
 import ./toy { Number }
 
 // Designs a cut-out wheel puzzle, and saves its sheets in FOLDER as SVG.
 data Options {
   folder: cli.File,
   seed: u32?,  // the puzzle's number, which is random unless it's given
+  count: Text?,  // make a stock of N toys with different answers, numbered from --seed (2 to 200)
   discs: DiscCount = 4,  // how many discs are stacked
   rings: RingCount = 4,  // how many numbers a spoke has
   spokes: SpokeCount = 12,  // how many spokes there are
@@ -22,7 +26,7 @@ data Options {
   no_windows: Bool,  // cut only notches, which scissors can reach from the edge
 } where low < high, "--low has to be below --high"
 
-Options is cli.Cli { folder as "FOLDER" }
+Options is cli.Cli { folder as "FOLDER", count as "--count N" }
 
 // How far the target has to be from the least and the most that a spoke could add up to. At either
 // extreme, every setting would win. Near one, so many designs with five or six discs have a second
@@ -56,6 +60,13 @@ fn recipe_of(options: Options) -> Recipe {
   }
 }
 
+// The count is read here and not by cli, so that any wrong one is told this recipe's bounds.
+fn count_of(written: Str, recipe: Recipe) -> ToyCount {
+  most = stock.most_toys(recipe)
+  if written.to_int() is some(count) and 2 <= count <= most { return count }
+  fail cli.invalid("number-rings", "--count has to be from 2 to {most}")
+}
+
 fn files_of_puzzle(made: Puzzle) -> List<File> {
   var files = List<File>()
   for index, contents in sheets.disc_sheets(made.toy, made.recipe) {
@@ -65,21 +76,71 @@ fn files_of_puzzle(made: Puzzle) -> List<File> {
   files + [File { name: saving.answer_name, contents: sheets.answer_sheet(made) }]
 }
 
-fn main() -> u8 {
-  options = cli.read<Options>("number-rings") catch e { return cli.report(e) }
-  recipe = recipe_of(options) catch e { return cli.report(e) }
+// The key's pages are saved backward, since its first one marks a complete stock.
+fn files_of_stock(pages: [Html], key_pages: [Html]) -> List<File> {
+  var files = List<File>()
+  for index, page in pages {
+    files.push(File { name: saving.stock_sheet_name(index), contents: page.xml() })
+  }
+
+  job = svg.print_job("Turn the Number Rings", pages)
+  files.push(File { name: saving.print_job_name, contents: job })
+  for index, page in reverse key_pages {
+    files.push(File { name: saving.key_name(index), contents: page.xml() })
+  }
+
+  files
+}
+
+fn what_was_checked(recipe: Recipe) -> Text {
+  settings = recipe.spokes.pow(recipe.discs - 1).with_commas()
+  "just 1 of {settings} settings makes {recipe.goal.target} on every spoke."
+}
+
+fn give_up(message: Str) -> u8 {
+  io.report(1, "number-rings: {system.unquoted_line(message)}")
+}
+
+fn make_puzzle(recipe: Recipe, folder: Path) -> u8 {
   made = puzzle.design(recipe) else {
     advice = "Try fewer discs, more spokes, a wider range or a target nearer the middle"
-    message = "none of {puzzle.max_attempts} designs had just one answer. {advice}"
-    return io.report(1, "number-rings: {system.unquoted_line(message)}")
+    return give_up("none of {puzzle.max_attempts} designs had just one answer. {advice}")
   }
 
   files = files_of_puzzle(made)
-  saving.save(files, options.folder.path()) catch e { return io.report(3, "number-rings: {e}") }
-  settings = recipe.spokes.pow(recipe.discs - 1).with_commas()
-  Console.print(
-    "Puzzle {recipe.seed}: just 1 of {settings} settings makes {recipe.goal.target} on every spoke."
-  )
+  saving.save(files, folder) catch e { return io.report(3, "number-rings: {e}") }
+  Console.print("Puzzle {recipe.seed}: {what_was_checked(recipe)}")
   Console.print("Saved {files.map(file => file.name).join(", ")}")
   0
+}
+
+fn make_stock(recipe: Recipe, count: ToyCount, folder: Path) -> u8 {
+  chosen = stock.choose(recipe, count) else {
+    problem = "{stock.max_passed_in_a_row} numbers in a row gave no toy with a new answer"
+    return give_up("{problem}. Try a smaller count, more spokes or another seed")
+  }
+
+  (pages, key_pages) = (sheets.stock_sheets(chosen), sheets.key_sheets(chosen))
+  files = files_of_stock(pages, key_pages)
+  saving.save(files, folder) catch e { return io.report(3, "number-rings: {e}") }
+
+  (first, last) = (chosen.toys[0].recipe.seed, chosen.toys[count - 1].recipe.seed)
+  Console.print("Puzzles {first} to {last}: in each, {what_was_checked(recipe)}")
+  if not chosen.passed_over.is_empty() {
+    Console.print("Passed over {chosen.passed_over.map(seed => "{seed}").join(", ")}")
+  }
+
+  key_names = List.filled_by(key_pages.size, index => saving.key_name(index)).join(", ")
+  Console.print(
+    "Saved {count} toys on {pages.size.with_noun("sheet")}, {saving.print_job_name}, {key_names}"
+  )
+  0
+}
+
+fn main() -> u8 {
+  options = cli.read<Options>("number-rings") catch e { return cli.report(e) }
+  recipe = recipe_of(options) catch e { return cli.report(e) }
+  written = options.count else return make_puzzle(recipe, options.folder.path())
+  count = count_of(written, recipe) catch e { return cli.report(e) }
+  make_stock(recipe, count, options.folder.path())
 }
