@@ -329,3 +329,42 @@ test "without a seed a stock is new, and its key's footer makes it again" with s
     expect files_in("again") == files_in("first") and files_in("other") != files_in("first")
   })
 }
+
+test "whatever stops a save, stocks aren't mixed and a key has all its files" with scenarios {
+  set_time_limit(120s)
+  (old_run, new_run) = each(
+    ("--seed 1 --count 3", "--seed 20 --count 2"),
+    ("--seed 1 --count 3", "--seed 20"),
+    ("--seed 1", "--seed 20 --count 3"),
+  )
+
+  with_tool(() => {
+    expect run_command("toy {old_run} {tiny}").exit_code == 0
+    expect run_command("spare {new_run} {tiny}").exit_code == 0
+    (before, after) = (files_in("toy"), files_in("spare"))
+
+    exit_code = simulate(() => run_command("toy {new_run} {tiny}").exit_code)
+    left = files_in("toy")
+    expect left.all((name, contents) => before.get(name) == contents)
+      or left.all((name, contents) => after.get(name) == contents)
+    expect not (left.has("answers-1.svg") or left.has("answer.svg"))
+      or left == before
+      or left == after
+    expect exit_code != 0 or left == after
+    expect saved("toy/notes.txt") == "mine"
+
+    // The next run clears up after it.
+    expect run_command("toy {new_run} {tiny}").exit_code == 0 and files_in("toy") == after
+  })
+}
+
+test "a key's first page is saved last" {
+  page: Html = "<svg></svg>"
+  expect files_of_stock([page], [page, page, page]).map(file => file.name)
+    == ["toys-0001.svg", "toys.html", "answers-3.svg", "answers-2.svg", "answers-1.svg"]
+}
+
+test "two runs at once don't mix a stock with another, or with a puzzle" with scenarios {
+  other = each("--seed 20 --count 2", "--seed 20")
+  with_tool(() => check_concurrent("toy --seed 1 --count 3 {tiny}", "toy {other} {tiny}"))
+}
