@@ -28,7 +28,7 @@ None.
 - The base's rim has a red letter at the end of each spoke: A at the top as printed, then clockwise, without I and O. M, N, W and Z are underlined. The rim's words are smaller, black and farther out, and give the target.
 - Each upper disc has one solid red arrow that points outward, clear of the number and the cuts. It's in the outermost ring's first cell of paper, counting clockwise from the top cell as printed.
 - From the base up, the discs are yellow, blue, pink, green, purple and orange. The answer's caption for an upper disc gives its number, its color and its arrow's letter, and its pictures show the letters and arrows.
-- Any run that saves first removes every file that a puzzle or a stock could have, and no other: `answer.svg`, `discs-1.svg` to `discs-6.svg`, `toys-0001.svg` to `toys-1000.svg`, `toys.html`, and `answers-1.svg` to `answers-5.svg`. So a save that fails can lose the earlier set. `answer.svg` or `answers-1.svg` goes first and is saved last, so a folder with neither holds an unfinished set.
+- Any run that saves first removes every file that a puzzle or a stock could have, and no other: `answer.svg`, `discs-1.svg` to `discs-6.svg`, `toys-0001.svg` to `toys-1000.svg`, `toys.html`, and `answers-1.svg` to `answers-5.svg`, with any hidden part of one that a crash left. So a save that fails can lose the earlier set. `answer.svg` or `answers-1.svg` goes first and is saved last, so a folder with neither holds an unfinished set.
 - Anyone who has the program can get the answer from a sheet's footer. That's how the stall replaces a lost one, so the same options have to give the same puzzle in later versions.
 
 ## Other rules, for a stock

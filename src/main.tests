@@ -116,6 +116,20 @@ test "saving removes any file that a stock could have, and no look-alike" with s
   })
 }
 
+test "saving removes the hidden file that a killed run left, and nobody else's" with scenarios {
+  (name, is_kept) = each(
+    (".toys-0226.svg.e54b6fc54758d70d.saving~", false),
+    (".notes.txt.e54b6fc54758d70d.saving~", true),
+    (".toys.html.swp", true),
+  )
+
+  with_tool(() => {
+    write_file("toy/{name}", "old")
+    expect run_command("toy --seed 2 --discs 2 --rings 2").exit_code == 0
+    expect (read_file("toy/{name}") is not none) == is_kept
+  })
+}
+
 fn puzzle_in(folder: Str) -> List<Text?> {
   ["discs-1.svg", "discs-2.svg", "answer.svg"].map(name => read_file("{folder}/{name}"))
 }

@@ -1,4 +1,5 @@
 // Saves a puzzle or a stock, in place of whichever was in the folder.
+import file_trees
 import io
 import ./key
 import ./puzzle
@@ -25,6 +26,11 @@ fn own_names() -> Set<Text> {
   names
 }
 
+// A save that's killed leaves a hidden file, which is named after the one that it was writing.
+fn is_left_by_crash(name: Str, names: Set<Text>) -> Bool {
+  file_trees.is_unfinished(name) and names.any(own => name.starts_with(".{own}."))
+}
+
 // An earlier run's files are all removed before any is saved, so that the folder never mixes two
 // runs. The answer, or the key's first page, goes first and has to come last in `files`, so that it
 // marks a complete set.
@@ -36,7 +42,9 @@ pub fn save(files: [File], folder: Path) {
 
   names = own_names()
   for name in io.list_names(folder) {
-    if names.has(name) { io.remove("{folder}/{name}", durable: false) }
+    if names.has(name) or is_left_by_crash(name, names) {
+      io.remove("{folder}/{name}", durable: false)
+    }
   }
 
   io.sync(folder)
