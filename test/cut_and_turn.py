@@ -182,10 +182,10 @@ def check_layout(page, discs, words, gap, words_margin):
         assert abs(label.middle.imag - middle.imag) > radius + label.size / 2, "words cross a disc"
 
 
-def check_directions(sheet, number, count, recipe):
+def check_directions(sheet, title, recipe):
     windows = ", and cut out the white windows" if recipe.has_windows else ""
     assert read_down(sheet.all(Label)) == [
-        f"Turn the Number Rings: sheet {number} of {count}",
+        title,
         f"Cut along the black lines{windows}. Pierce each center.",
         f"Stack the discs face up, from disc 1 at the bottom to disc {recipe.discs} on top, "
         "and join them with a split pin.",
@@ -352,12 +352,11 @@ def check_answer_sheet(page, printed, discs, solution, radii, recipe):
         assert [name] == [label.text for label in below if label.text in names]
 
 
-def follow_directions(page, printed, start, spokes):
+def follow_directions(captions, printed, start, spokes):
     """Does what the stall would with a toy that comes back pinned, in the setting `start`. It goes
     only by marks that can be brought into sight, and returns the setting that it ends with."""
     setting, spoke = list(start), picture.turn(360 / spokes)
-    for number in range(2, len(printed) + 1):
-        caption = " ".join(caption_of(page, number))
+    for number, caption in zip(range(2, len(printed) + 1), captions, strict=True):
         told = re.fullmatch(r"(\w+) arrow to (\w)", caption)
         assert told, f"'{caption}' names nothing that can be seen with the pin in"
 
@@ -384,15 +383,13 @@ def follow_directions(page, printed, start, spokes):
     return setting
 
 
-def check(recipe, tries_every_setting=True):
-    print(recipe.options(), flush=True)
-    subprocess.run([os.environ["PROGRAM"], "toy", *recipe.options().split()], check=True)
-    _, count, rings, spokes, low, high, target, _ = recipe
-
-    sheets = [picture.read(name) for name in sorted(glob.glob("toy/discs-*.svg"))]
+def check_sheets(sheets, name, recipe):
+    """Checks all that a visitor is given. Returns the discs as they're printed, the numbers on each
+    once it's cut out, and the rings' radii."""
+    _, count, rings, spokes, low, high, _, _ = recipe
     for number, sheet in enumerate(sheets, 1):
         check_layout(sheet, sheet.discs, sheet.all(Label), gap=3.9, words_margin=9.9)
-        check_directions(sheet, number, len(sheets), recipe)
+        check_directions(sheet, f"{name}: sheet {number} of {len(sheets)}", recipe)
     printed = [disc for sheet in sheets for disc in sheet.discs]
     assert all(disc.frame.factor == 1 for disc in printed), "a disc isn't upright at full size"
 
@@ -414,6 +411,22 @@ def check(recipe, tries_every_setting=True):
     for disc in printed:
         assert all(is_black(each.color) or each in spoke_letters(disc) for each in disc.all(Label))
     assert recipe.has_windows or all(len(cut_lines(disc)) == 1 for disc in printed)
+    return printed, discs, radii
+
+
+def check_captions_solve(captions, printed, discs, recipe):
+    start = random.Random(recipe.options()).choices(range(recipe.spokes), k=recipe.discs)
+    reached = follow_directions(captions, printed, start, recipe.spokes)
+    assert totals(discs, reached, recipe.spokes) == {recipe.target}, "the directions don't solve it"
+
+
+def check(recipe, tries_every_setting=True):
+    print(recipe.options(), flush=True)
+    subprocess.run([os.environ["PROGRAM"], "toy", *recipe.options().split()], check=True)
+    count, spokes, target = recipe.discs, recipe.spokes, recipe.target
+
+    sheets = [picture.read(name) for name in sorted(glob.glob("toy/discs-*.svg"))]
+    printed, discs, radii = check_sheets(sheets, "Turn the Number Rings", recipe)
 
     answer = picture.read("toy/answer.svg")
     solution = turns_of(answer.discs[:count], spokes)
@@ -421,30 +434,31 @@ def check(recipe, tries_every_setting=True):
     assert solution[0] == 0 and all(solution[1:]), "a disc is solved as printed"
     check_answer_sheet(answer, printed, discs, solution, radii, recipe)
 
-    start = random.Random(recipe.options()).choices(range(spokes), k=count)
-    reached = follow_directions(answer, printed, start, spokes)
-    assert totals(discs, reached, spokes) == {target}, "the directions don't solve the toy"
+    captions = [" ".join(caption_of(answer, number)) for number in range(2, count + 1)]
+    check_captions_solve(captions, printed, discs, recipe)
 
     if tries_every_setting:
         settings = itertools.product([0], *[range(spokes)] * (count - 1))
         assert [each for each in settings if totals(discs, each, spokes) == {target}] == [solution]
 
 
-for seed in range(5):
-    check(Recipe(seed, 4, 4, 12, 1, 9, 20))
-    check(Recipe(seed, 2, 2, 4, 1, 3, 4))
-    check(Recipe(seed, 3, 3, 7, 1, 9, 12, has_windows=False))
-    check(Recipe(seed, 4, 3, 6, 0, 1, 1))  # Most designs for this have several answers.
-    check(Recipe(seed, 3, 6, 24, 0, 99, 400))
-    check(Recipe(seed, 6, 5, 5, 1, 20, 42))
+if __name__ == "__main__":
+    for seed in range(5):
+        check(Recipe(seed, 4, 4, 12, 1, 9, 20))
+        check(Recipe(seed, 2, 2, 4, 1, 3, 4))
+        check(Recipe(seed, 3, 3, 7, 1, 9, 12, has_windows=False))
+        check(Recipe(seed, 4, 3, 6, 0, 1, 1))  # Most designs for this have several answers.
+        check(Recipe(seed, 3, 6, 24, 0, 99, 400))
+        check(Recipe(seed, 6, 5, 5, 1, 20, 42))
 
-# Upside down, these targets would read as 6 and 66.
-check(Recipe(1, 4, 3, 12, 1, 5, 9))
-check(Recipe(1, 3, 2, 5, 0, 99, 99))
+    # Upside down, these targets would read as 6 and 66.
+    check(Recipe(1, 4, 3, 12, 1, 5, 9))
+    check(Recipe(1, 3, 2, 5, 0, 99, 99))
 
-# Sizes change the layout, so try each count of discs with each of rings, and each of spokes.
-# Only the program itself is fast enough to try every setting of the larger ones.
-sizes = zip(itertools.product(range(2, 7), repeat=2), itertools.cycle(range(4, 25)))
-for (count, rings), spokes in [*sizes, ((6, 6), 24)]:
-    recipe = Recipe(2**32 - 1, count, rings, spokes, 0, 99, 60 * rings, has_windows=spokes % 3 != 1)
-    check(recipe, tries_every_setting=spokes ** (count - 1) < 5000)
+    # Sizes change the layout, so try each count of discs with each of rings, and each of spokes.
+    # Only the program itself is fast enough to try every setting of the larger ones.
+    sizes = zip(itertools.product(range(2, 7), repeat=2), itertools.cycle(range(4, 25)))
+    for (count, rings), spokes in [*sizes, ((6, 6), 24)]:
+        has_windows = spokes % 3 != 1
+        recipe = Recipe(2**32 - 1, count, rings, spokes, 0, 99, 60 * rings, has_windows)
+        check(recipe, tries_every_setting=spokes ** (count - 1) < 5000)
