@@ -12,7 +12,7 @@ import subprocess
 from typing import NamedTuple
 
 import picture
-from picture import UP, Circle, Label, Path, brightness, degrees_of, is_black, winding
+from picture import UP, Circle, Dashes, Label, Path, brightness, degrees_of, is_black, winding
 
 
 class Recipe(NamedTuple):
@@ -164,6 +164,7 @@ def check_layout(page, discs, words, gap, words_margin):
     """Nothing is lost in a printer's margins, and each disc is clear of words and other discs.
     Whatever isn't on a disc is upright, since only the discs get turned to be read."""
     assert all(label.degrees == 0 for label in page.all(Label)), "words on the page aren't upright"
+    assert not any(each.all(Dashes) for each in [page, *page.discs]), "a line is dashed"
 
     circles = [(disc.frame.origin, radius_on_page(disc)) for disc in discs]
     assert circles, "a sheet is empty"

@@ -13,7 +13,7 @@ ATTRIBUTES = {
     "rect": {"width", "height", "fill"},
     "g": {"class", "transform", "font-family"},
     "text": {"y", "font-size", "font-weight", "fill"},
-    "path": {"class", "d", "fill", "stroke", "stroke-width", "stroke-linejoin"},
+    "path": {"class", "d", "fill", "stroke", "stroke-width", "stroke-linejoin", "stroke-dasharray"},
     "circle": {"class", "cx", "cy", "r", "fill", "stroke", "stroke-width"},
 }
 
@@ -61,6 +61,12 @@ class Label:
 class Path:
     lines: list  # Each is a list of points, and ends where it began if it's closed.
     fill: str
+    stroke: str
+
+
+@dataclass(frozen=True)
+class Dashes:
+    ends: list
     stroke: str
 
 
@@ -154,6 +160,11 @@ def paint(element, frame, font, drawing):
             middle = frame.place(1j * (float(get("y")) - 0.36 * size))
             pose = (middle, round(size * abs(frame.factor), 6), degrees_of(frame.factor))
             drawing.marks.append(Label(element.text, *pose, get("font-weight"), get("fill"), font))
+        case "path" if get("stroke-dasharray"):
+            [ends] = lines_of(get("d"))
+            assert min(numbers_in(get("stroke-dasharray"))) >= 1, "the dashes can't be seen"
+            assert float(get("stroke-width")) >= 0.1, "the dashes are too thin"
+            drawing.marks.append(Dashes([frame.place(end) for end in ends], get("stroke")))
         case "path":
             lines = [[frame.place(point) for point in line] for line in lines_of(get("d"))]
             is_stroked = float(get("stroke-width", 1)) >= 0.1
