@@ -98,6 +98,9 @@ pub fn Puzzle.arrow_target(self, disc: Int) -> Int {
 
 // Returns the answer as the stall would say it: each arrow's letter, from disc 2 upward.
 pub fn Puzzle.letters(self) -> List<Char> {
+  claim result.size == @toy.discs.size - 1
+  claim every at, letter in result { letter == spoke_letter(@arrow_target(at + 1)) }
+
   List.filled_by(@toy.discs.size - 1, at => spoke_letter(@arrow_target(at + 1)))
 }
 

@@ -1,5 +1,7 @@
 // Chooses a day's toys, so that no two have the same answer.
+import ./grid { spoke_letter, step }
 import ./puzzle { Puzzle, Recipe }
+import ./toy { is_setting, solves }
 
 pub const max_toys = 200
 pub type ToyCount = Int where 2 <= it <= max_toys
@@ -14,11 +16,46 @@ pub type Stock {
   pub readonly toys: List<Puzzle>,
   pub readonly passed_over: List<u32>,
 }
+  claim every made in @toys { made.recipe == Recipe { ..@recipe, seed: made.recipe.seed } }
+  claim every made in @toys { puzzle.design(made.recipe) == made }
+  claim every at, made in @toys {
+    every earlier in 0..at { @toys[earlier].letters() != made.letters() }
+  }
+
+// Pointing a toy's arrows to the letters that were overheard solves it just if they were its own.
+pub proof fn letters_solve_one_toy(chosen: Stock, heard: Int, held: Int, setting: [Int]) {
+  require 0 <= heard < chosen.toys.size, 0 <= held < chosen.toys.size
+  require is_setting(chosen.toys[held].toy, setting)
+  require every disc in 1..setting.size {
+    letter_shown(chosen.toys[held], setting, disc) == chosen.toys[heard].letters()[disc - 1]
+  }
+
+  claim solves(chosen.toys[held].toy, setting, chosen.recipe.goal.target) == (held == heard)
+
+  spec (made, letters) = (chosen.toys[held], chosen.toys[heard].letters())
+  puzzle.arrows_lead_to_answer(made, setting)
+  prove letters.size == made.letters().size
+  if solves(made.toy, setting, chosen.recipe.goal.target) {
+    prove every at in 0..letters.size { made.letters()[at] == letters[at] } by {
+      prove letter_shown(made, setting, at + 1) == spoke_letter(made.arrow_target(at + 1))
+    }
+
+    prove made.letters() == letters
+  }
+}
+
+// Returns the letter on the base's rim that an upper disc's arrow points to.
+spec fn letter_shown(made: Puzzle, setting: [Int], disc: Int) -> Char {
+  on_table = step(made.toy.discs[disc].shape.arrow_spoke(), setting[disc], made.toy.spokes)
+  spoke_letter(step(on_table, -setting[0], made.toy.spokes))
+}
 
 pub const max_passed_in_a_row = 100
 
 // Returns none if too many numbers in a row had no design, or the letters of an earlier toy.
 pub fn choose(recipe: Recipe, count: ToyCount) -> Stock? {
+  claim if result is some(chosen) { chosen.recipe == recipe and chosen.toys.size == count }
+
   var toys = List<Puzzle>(), passed_over = List<u32>()
   var seed = recipe.seed, passed_in_a_row = 0
   while toys.size < count {
