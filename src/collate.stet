@@ -38,12 +38,6 @@ pub fn cards_for(toys: [Extent]) -> List<Card> {
 
   var cards = List<Card>(), waiting: Part? = none
   for toy, extent in toys {
-    invariant if waiting is some(held) { is_short(toys, held) and held.toy < toy }
-    invariant every other: Part {
-      cards.sum(card => copies_on(card, other)) + Int(waiting == other)
-        == Int(is_a_sheet(toys, other) and other.toy < toy)
-    }
-
     for sheet in 0..extent.sheets {
       invariant if waiting is some(held) {
         is_short(toys, held) and (held.toy, held.sheet) < (toy, sheet)

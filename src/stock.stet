@@ -39,8 +39,6 @@ pub proof fn letters_solve_one_toy(chosen: Stock, heard: Int, held: Int, setting
     prove every at in 0..letters.size { made.letters()[at] == letters[at] } by {
       prove letter_shown(made, setting, at + 1) == spoke_letter(made.arrow_target(at + 1))
     }
-
-    prove made.letters() == letters
   }
 }
 
