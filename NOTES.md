@@ -35,7 +35,7 @@ None.
 - `--count` is from 2 to 200, and at most (spokes − 1) to the power of (discs − 1). Any other count is a wrong option, whose message gives the bounds for that recipe.
 - Puzzle numbers are tried upward from `--seed`, or from a random one, and 0 follows 4294967295. Each toy has the cuts, numbers and answer that its number gives alone.
 - A number is passed over if it has no design, or if its letters are an earlier toy's, disc for disc. After passing over 100 in a row, it gives up. That and a wrong count leave the folder as it was.
-- The output names the first and last toys, then any numbers that were passed over, in the order tried, and then what was saved.
+- The output names the first and last toys, then any numbers that were passed over, in the order tried, and then what was saved. The count of sheets has a comma, as in 1,000, and puzzle numbers don't.
 - The visitors' sheets go toy after toy. Each is headed as in "Puzzle 7: sheet 1 of 2", and its footer gives the options that make that toy alone.
 - A toy's last sheet is short if its discs end at most 130 mm from the paper's top. Such toys pair off in order, and a pair's short sheets are printed as one, after both toys' other sheets. An odd toy out keeps a sheet to itself.
 - A shared sheet has a dashed line across the middle, with the earlier toy above it. Each half has its own heading, directions, full-size discs and footer, clear of the line and the margins.
