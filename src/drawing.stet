@@ -2,7 +2,7 @@
 import markup
 import ./grid { SpokeCount, spoke_letter, step }
 import ./outline { Corner }
-import ./puzzle { Recipe }
+import ./puzzle { Recipe, hinted_disc }
 import ./shape { Shape }
 import ./svg { decimal, label, polar, turned }
 import ./toy { Cell, Number, Toy }
@@ -138,10 +138,16 @@ fn spoke_letters(stack: Toy) -> List<Html> {
   })
 }
 
-fn rim_words(stack: Toy, recipe: Recipe) -> Html {
+pub fn hint_words(letter: Char) -> Text { "Hint: {color(hinted_disc).name} arrow to {letter}" }
+
+fn rim_words(stack: Toy, recipe: Recipe, hint: Char?) -> Html {
   middle = F64(radius(stack, 0)) - 1.6
-  letters = curved_label("TURN THE NUMBER RINGS", middle, 0.0)
+  var letters = curved_label("TURN THE NUMBER RINGS", middle, 0.0)
     + curved_label("MAKE EVERY SPOKE ADD UP TO {recipe.goal.target}", middle, 180.0)
+  if hint is some(letter) {
+    letters.extend(curved_label(hint_words(letter).upper_ascii(), middle, 90.0))
+  }
+
   "<g font-family=\"monospace\">{letters}</g>"
 }
 
@@ -169,8 +175,8 @@ fn hub(disc: Int, recipe: Recipe) -> List<Html> {
   heading + [pin, label(name, 6.0, 3.6, :bold), label("Puzzle {recipe.seed}", 10.2, 2.4)]
 }
 
-// The cells in `faded` are drawn faintly.
-pub fn disc(stack: Toy, recipe: Recipe, index: Int, faded: [Cell] = []) -> Html {
+// The hint goes on the base alone. The cells in `faded` are drawn faintly.
+pub fn disc(stack: Toy, recipe: Recipe, hint: Char?, index: Int, faded: [Cell] = []) -> Html {
   cut_out = stack.discs[index].shape
   var numbers = List<Html>()
   for (ring, spoke) in cut_out.paper_cells() {
@@ -181,7 +187,7 @@ pub fn disc(stack: Toy, recipe: Recipe, index: Int, faded: [Cell] = []) -> Html 
 
   var lettering = hub(index, recipe)
   if index == 0 {
-    lettering.extend(spoke_letters(stack) + [rim_words(stack, recipe)])
+    lettering.extend(spoke_letters(stack) + [rim_words(stack, recipe, hint)])
   } else {
     lettering.push(arrow(cut_out))
   }

@@ -69,7 +69,7 @@ fn count_of(written: Str, recipe: Recipe) -> ToyCount {
 
 fn files_of_puzzle(made: Puzzle) -> List<File> {
   var files = List<File>()
-  for index, contents in sheets.disc_sheets(made.toy, made.recipe) {
+  for index, contents in sheets.disc_sheets(made.toy, made.recipe, made.hint()) {
     files.push(File { name: saving.disc_sheet_name(index), contents })
   }
 

@@ -12,7 +12,14 @@ pub const max_discs = 6
 pub type DiscCount = Int where 2 <= it <= max_discs
 
 // A recipe always gives the same puzzle.
-pub data Recipe { seed: u32, discs: DiscCount, spokes: SpokeCount, goal: Goal, openings: Openings }
+pub data Recipe {
+  seed: u32,
+  discs: DiscCount,
+  spokes: SpokeCount,
+  goal: Goal,
+  openings: Openings,
+  has_hint: Bool = false,
+} where discs > 2 or not has_hint  // With two discs, the hint would be the whole answer.
 
 spec fn has_sizes(made: Toy, recipe: Recipe) -> Bool {
   made.discs.size == recipe.discs
@@ -102,6 +109,14 @@ pub fn Puzzle.letters(self) -> List<Char> {
   claim every at, letter in result { letter == spoke_letter(@arrow_target(at + 1)) }
 
   List.filled_by(@toy.discs.size - 1, at => spoke_letter(@arrow_target(at + 1)))
+}
+
+// A hint is about the disc that lies on the base.
+pub const hinted_disc = 1
+
+// Returns the one letter of the answer that a visitor is told, if the recipe asks for a hint.
+pub fn Puzzle.hint(self) -> Char? {
+  if @recipe.has_hint { spoke_letter(@arrow_target(hinted_disc)) } else { none }
 }
 
 // However the base is held, the toy is solved just when every arrow points to its letter.

@@ -1,4 +1,4 @@
-import ./samples { designed, disc_of, small_toy, toy_of, usual }
+import ./samples { designed, disc_of, hinted, small_toy, toy_of, usual }
 import ./saving
 import ./sheets
 import ./stock
@@ -34,6 +34,21 @@ test "of all the settings, only the answer and its whole turns solve it" (
     is_answer = setting == made.answer.map(turn => (turn + setting[0]) % spokes)
     expect totals_on_table(made.toy, setting).all(total => total == goal.target) == is_answer
   }
+}
+
+type HintedDiscs = Int where 3 <= it <= 4
+
+test "a hint changes no cut, number or answer" (
+  seed: u32,
+  discs: HintedDiscs,
+  rings: grid.RingCount,
+  spokes: FewSpokes,
+  openings: Openings,
+) {
+  goal = Goal { rings, low: 1, high: 9, target: 5 * rings }
+  recipe = Recipe { seed, discs, spokes, goal, openings }
+  (plain, with_hint) = (design(recipe), design(hinted(recipe)))
+  expect with_hint?.toy == plain?.toy and with_hint?.answer == plain?.answer
 }
 
 test "decoys and real numbers have the same spread of sizes" {

@@ -41,6 +41,8 @@ pub fn usual(seed: u32, target: Int = 20) -> Recipe {
   Recipe { seed, discs: 4, spokes: 12, goal, openings: :notches_and_windows }
 }
 
+pub fn hinted(recipe: Recipe) -> Recipe { Recipe { ..recipe, has_hint: true } }
+
 pub fn designed(recipe: Recipe) -> Puzzle { puzzle.design(recipe) else panic("no puzzle") }
 
 pub fn stocked(recipe: Recipe, count: ToyCount) -> Stock {

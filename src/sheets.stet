@@ -16,7 +16,8 @@ pub fn options_for(recipe: Recipe) -> Text {
   sizes = "--discs {recipe.discs} --rings {goal.rings} --spokes {recipe.spokes}"
   values = "--low {goal.low} --high {goal.high} --target {goal.target}"
   windows = if recipe.openings is :notches_only { " --no-windows" } else { "" }
-  "--seed {recipe.seed} {sizes} {values}{windows}"
+  hint = if recipe.has_hint { " --hint" } else { "" }
+  "--seed {recipe.seed} {sizes} {values}{windows}{hint}"
 }
 
 // What's printed on a sheet, or on half of one. The options let the stall get a lost answer back.
@@ -64,12 +65,12 @@ pub fn extent_of(stack: Toy) -> Extent {
   Extent { sheets: last + 1, ends_short: layout.is_short(places, last) }
 }
 
-// This goes to the visitor, so it's drawn from the toy alone and never from its answer.
-fn discs_to_cut(name: Str, stack: Toy, recipe: Recipe, sheet: Int) -> Contents {
+// This goes to the visitor, so it's drawn from the toy and any hint, and never from its answer.
+fn discs_to_cut(name: Str, stack: Toy, recipe: Recipe, hint: Char?, sheet: Int) -> Contents {
   var pictures = List<Html>()
   for index, place in places_of(stack) {
     if place.sheet != sheet { continue }
-    pictures.push(svg.moved(place.x, place.y, [drawing.disc(stack, recipe, index)]))
+    pictures.push(svg.moved(place.x, place.y, [drawing.disc(stack, recipe, hint, index)]))
   }
 
   Contents {
@@ -80,17 +81,17 @@ fn discs_to_cut(name: Str, stack: Toy, recipe: Recipe, sheet: Int) -> Contents {
   }
 }
 
-pub fn disc_sheets(stack: Toy, recipe: Recipe) -> List<Text> {
+pub fn disc_sheets(stack: Toy, recipe: Recipe, hint: Char?) -> List<Text> {
   claim 1 <= result.size <= stack.discs.size
 
   List.filled_by(extent_of(stack).sheets, sheet => {
-    whole_sheet(discs_to_cut("Turn the Number Rings", stack, recipe, sheet)).xml()
+    whole_sheet(discs_to_cut("Turn the Number Rings", stack, recipe, hint, sheet)).xml()
   })
 }
 
 fn part_of_stock(chosen: Stock, part: Part) -> Contents {
   made = chosen.toys[part.toy]
-  discs_to_cut("Puzzle {made.recipe.seed}", made.toy, made.recipe, part.sheet)
+  discs_to_cut("Puzzle {made.recipe.seed}", made.toy, made.recipe, made.hint(), part.sheet)
 }
 
 // Returns the visitors' sheets, in the order that they're printed.
@@ -108,7 +109,7 @@ fn solved_toy(made: Puzzle) -> Html {
   var discs = List<Html>(), totals = List<Html>()
   for index, turn in made.answer {
     angle = drawing.spoke_angle(turn, stack.spokes)
-    discs.push(svg.turned(angle, [drawing.disc(stack, made.recipe, index)]))
+    discs.push(svg.turned(angle, [drawing.disc(stack, made.recipe, made.hint(), index)]))
   }
 
   // The totals stay upright, since a 9 that was turned with its spoke could read as a 6.
@@ -147,7 +148,7 @@ fn discs_taken_apart(made: Puzzle) -> List<Html> {
 
   var row = List<Html>(), left = -(scale * radii.sum() + gaps / 2.0)
   for index, turn in made.answer {
-    picture = drawing.disc(stack, made.recipe, index, faded: made.decoys())
+    picture = drawing.disc(stack, made.recipe, made.hint(), index, faded: made.decoys())
     middle = (left + scale * radii[index]).round().to_int() else panic("it's on the page")
     small = svg.moved(0, 0, [svg.turned(drawing.spoke_angle(turn, stack.spokes), [picture])], scale)
     row.push(svg.moved(middle, 222, [small] + caption(made, index)))

@@ -1,5 +1,5 @@
 import ./numbers { Goal }
-import ./samples { designed, stocked, usual }
+import ./samples { designed, hinted, stocked, usual }
 
 const faint_number = "font-size=\"5.5\" font-weight=\"normal\""
 const bold_number = "font-size=\"5.5\" font-weight=\"bold\""
@@ -25,7 +25,7 @@ test "the answer fades all but one number for each place" {
 
 test "a visitor's sheets don't mark the decoys" {
   made = designed(usual(3))
-  pages = disc_sheets(made.toy, made.recipe).join("")
+  pages = disc_sheets(made.toy, made.recipe, made.hint()).join("")
   expect pages.count(bold_number) == 4 * 12 + made.decoys().size
     and not pages.contains(faint_number)
 }
@@ -77,4 +77,36 @@ test "a print job has its own copy of each sheet, in order" {
   pages = stock_sheets(stocked(usual(7), 3))
   copies = svg.print_job("Toys", pages).split_text("<div>").list()[1..]
   expect copies.map(rest => Text(rest.cut_text("</div>").0)) == pages.map(page => page.xml())
+}
+
+// Returns the words on each base's rim, which are printed a letter at a time, with no spaces.
+fn rims_on(page: Str) -> List<Text> {
+  page.split_text("monospace").list()[1..].map(rest => {
+    letters = rest.cut_text("\n</g>").0.split_text("</text>").list()
+    letters[..letters.size - 1].map(letter => letter.last_bytes(1)).join("")
+  })
+}
+
+const plain_rim = "TURNTHENUMBERRINGSMAKEEVERYSPOKEADDUPTO20"
+
+test "the rim has a hint only if it's asked for, and the answer's pictures agree" {
+  (recipe, rim) =
+    each((usual(7), "{plain_rim}"), (hinted(usual(7)), "{plain_rim}HINT:BLUEARROWTOD"))
+  made = designed(recipe)
+  expect rims_on(disc_sheets(made.toy, made.recipe, made.hint()).join("")) == [rim]
+  expect rims_on(answer_sheet(made)) == [rim, rim]
+}
+
+test "each toy in a stock has its own hint, and the key's rows are the same" {
+  chosen = stocked(hinted(usual(7)), 3)
+  expect stock_sheets(chosen).flat_map(page => rims_on(page.text()))
+    == ['D', 'L', 'K'].map(letter => "{plain_rim}HINT:BLUEARROWTO{letter}")
+  expect table_on(key_sheets(chosen)[0]) == table_on(key_sheets(stocked(usual(7), 3))[0])
+}
+
+test "every footer of a stock with hints says so" {
+  chosen = stocked(hinted(usual(7)), 3)
+  footers =
+    (stock_sheets(chosen) + key_sheets(chosen)).flat_map(page => labels_after("Made with ", page))
+  expect footers.size == 7 and footers.all(footer => footer.words().has("--hint"))
 }
