@@ -3,6 +3,7 @@ import cli
 import io
 import markup
 import system
+import ./drawing
 import ./grid { RingCount, SpokeCount }
 import ./numbers { Goal }
 import ./puzzle { DiscCount, Puzzle, Recipe }
@@ -24,6 +25,7 @@ data Options {
   high: Number = 9,  // the largest number
   target: Int?,  // what each spoke adds up to, by default midway between the least and the most
   no_windows: Bool,  // cut only notches, which scissors can reach from the edge
+  hint: Bool,  // print on the rim where the blue arrow goes (needs 3 or more discs)
 } where low < high, "--low has to be below --high"
 
 Options is cli.Cli { folder as "FOLDER", count as "--count N" }
@@ -51,12 +53,17 @@ fn goal_of(options: Options) -> Goal {
 }
 
 fn recipe_of(options: Options) -> Recipe {
+  if options.hint and options.discs == 2 {
+    fail cli.invalid("number-rings", "--hint needs 3 or more discs, or it gives the answer away")
+  }
+
   Recipe {
     seed: options.seed else u32(Random.below(1_000_000)),
     discs: options.discs,
     spokes: options.spokes,
     goal: goal_of(options),
     openings: if options.no_windows { :notches_only } else { :notches_and_windows },
+    has_hint: options.hint,
   }
 }
 
@@ -110,6 +117,7 @@ fn make_puzzle(recipe: Recipe, folder: Path) -> u8 {
   files = files_of_puzzle(made)
   saving.save(files, folder) catch e { return io.report(3, "number-rings: {e}") }
   Console.print("Puzzle {recipe.seed}: {what_was_checked(recipe)}")
+  if made.hint() is some(letter) { Console.print(drawing.hint_words(letter)) }
   Console.print("Saved {files.map(file => file.name).join(", ")}")
   0
 }
@@ -130,6 +138,7 @@ fn make_stock(recipe: Recipe, count: ToyCount, folder: Path) -> u8 {
     Console.print("Passed over {chosen.passed_over.map(seed => "{seed}").join(", ")}")
   }
 
+  if recipe.has_hint { Console.print("Each toy has its own hint.") }
   key_names = List.filled_by(key_pages.size, index => saving.key_name(index)).join(", ")
   Console.print(
     "Saved {count} toys on {pages.size.with_noun("sheet")}, {saving.print_job_name}, {key_names}"

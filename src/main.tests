@@ -68,7 +68,9 @@ test "the answer gives a letter for each upper disc's arrow" with scenarios {
 }
 
 test "the options in the footer make the same puzzle again" with scenarios {
-  options = each("", "--discs 3 --rings 2 --spokes 7 --low 5 --high 30 --target 40 --no-windows")
+  options =
+    each("", "--hint", "--discs 3 --rings 2 --spokes 7 --low 5 --high 30 --target 40 --no-windows")
+
   with_tool(() => {
     expect run_command("first {options}").exit_code == 0
     first = saved("first/discs-1.svg")
@@ -332,9 +334,10 @@ test "a wrong count, or giving up, leaves the folder as it was" with scenarios {
 }
 
 test "without a seed a stock is new, and its key's footer makes it again" with scenarios {
+  hint = each("", " --hint")
   with_tool(() => {
     for folder in ["first", "other"] {
-      expect run_command("{folder} --count 3 --spokes 5 --high 7 --no-windows").exit_code == 0
+      expect run_command("{folder} --count 3 --spokes 5 --high 7 --no-windows{hint}").exit_code == 0
     }
 
     key = saved("first/answers-1.svg")
@@ -381,4 +384,105 @@ test "a key's first page is saved last" {
 test "two runs at once don't mix a stock with another, or with a puzzle" with scenarios {
   other = each("--seed 20 --count 2", "--seed 20")
   with_tool(() => check_concurrent("toy --seed 1 --count 3 {tiny}", "toy {other} {tiny}"))
+}
+
+test "a hint is told just before what was saved" with scenarios {
+  (options, found, letter, names) = each(
+    ("--seed 7 --hint", "7: just 1 of 1,728 settings makes 20", 'D', "discs-1.svg, discs-2.svg"),
+    (
+      "--hint --seed 2 --discs 3 --rings 3 --spokes 6 --no-windows",
+      "2: just 1 of 36 settings makes 15",
+      'F',
+      "discs-1.svg",
+    ),
+    (
+      "--seed 14 --rings 2 --spokes 24 --high 20 --hint",
+      "14: just 1 of 13,824 settings makes 21",
+      'Z',
+      "discs-1.svg",
+    ),
+    (
+      "--seed 5 --discs 6 --rings 3 --spokes 8 --hint",
+      "5: just 1 of 32,768 settings makes 15",
+      'H',
+      "discs-1.svg, discs-2.svg",
+    ),
+  )
+
+  with_tool(() => {
+    expect run_command("toy {options}") == CommandResult {
+      stdout: "Puzzle {found} on every spoke.\nHint: blue arrow to {Char(letter)}\n"
+        + "Saved {names}, answer.svg\n",
+    }
+  })
+}
+
+test "a stock says that each toy has a hint, after the numbers passed over" with scenarios {
+  (options, found, toys) = each(
+    (
+      "--seed 7 --count 3",
+      "7 to 9: in each, just 1 of 1,728 settings makes 20 on every spoke.",
+      "3 toys on 5 sheets",
+    ),
+    (
+      "--seed 1 --count 12 --discs 3 --rings 3 --spokes 6 --no-windows",
+      "1 to 13: in each, just 1 of 36 settings makes 15 on every spoke.\nPassed over 11",
+      "12 toys on 12 sheets",
+    ),
+  )
+
+  with_tool(() => {
+    expect run_command("toy {options} --hint") == CommandResult {
+      stdout: "Puzzles {found}\nEach toy has its own hint.\n"
+        + "Saved {toys}, toys.html, answers-1.svg\n",
+    }
+  })
+}
+
+test "a run without a hint leaves none in the folder" with scenarios {
+  earlier = each("--seed 7 --hint", "--seed 7 --count 3 --hint")
+  with_tool(() => {
+    expect run_command("toy {earlier}").exit_code == 0
+    expect run_command("toy --seed 8") == CommandResult {
+      stdout: "Puzzle 8: just 1 of 1,728 settings makes 20 on every spoke.\n"
+        + "Saved discs-1.svg, discs-2.svg, answer.svg\n",
+    }
+
+    expect run_command("fresh --seed 8").exit_code == 0 and files_in("toy") == files_in("fresh")
+    expect not files_in("toy").any((_, page) => page.contains(">:<") or page.contains("--hint"))
+  })
+}
+
+test "a run that fails prints no hint, and keeps its exit code" with scenarios {
+  (command, exit_code, complaint) = each(
+    ("toy --seed 1 --discs 6 --rings 2 --spokes 5 --high 4 --no-windows", 1, "just one answer"),
+    ("toy --target 4", 2, "--target has to be from 5 to 35"),
+    ("toy --count 1", 2, "--count has to be from 2 to 200"),
+    ("toy/notes.txt", 3, "notes.txt"),
+    ("toy/notes.txt --count 2", 3, "notes.txt"),
+  )
+
+  with_tool(() => {
+    refused = run_command("{command} --hint")
+    expect refused.exit_code == exit_code and refused.stdout == ""
+    expect refused.stderr.contains(complaint) and files_in("toy").is_empty()
+  })
+}
+
+test "two discs get no hint, since it would be their whole answer" with scenarios {
+  options = each("--discs 2", "{tiny} --count 3")
+  with_tool(() => {
+    expect run_command("toy --seed 1 {options}").exit_code == 0
+    before = files_in("toy")
+    refused = run_command("toy --seed 2 {options} --hint")
+    expect refused.exit_code == 2 and refused.stdout == ""
+    expect refused.stderr.contains("--hint needs 3 or more discs") and files_in("toy") == before
+  })
+}
+
+test "the help lists --hint, which takes no value" with scenarios {
+  with_tool(() => {
+    expect run_command("--help").stdout.contains("\n  --hint  ")
+    expect run_command("toy --hint=D").exit_code == 2
+  })
 }
