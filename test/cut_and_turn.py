@@ -24,10 +24,12 @@ class Recipe(NamedTuple):
     high: int
     target: int
     has_windows: bool = True
+    has_hint: bool = False
 
     def options(self):
-        values = [f"--{name} {value}" for name, value in zip(self._fields[:-1], self)]
-        return " ".join(values + ([] if self.has_windows else ["--no-windows"]))
+        values = [f"--{name} {value}" for name, value in zip(self._fields[:-2], self)]
+        flags = ["--no-windows"] * (not self.has_windows) + ["--hint"] * self.has_hint
+        return " ".join(values + flags)
 
 
 def spokes_turned(degrees, spokes):
@@ -208,18 +210,27 @@ def check_hub(disc, number, recipe, hub_radius):
     assert all(abs(corner) < hub_radius for label in labels for corner in label.corners())
 
 
-def check_rim(base, upper, recipe):
-    """The rule can be read clockwise around the base, outside all the other discs."""
+def read_rim(base):
+    """Returns the phrases that can be read clockwise around the base."""
     letters = rim_labels(base)
     letters.sort(key=lambda letter: (degrees_of(letter.middle / UP) + 90) % 360)
     words = letters[0].text
     for before, letter in zip(letters, letters[1:]):
         gap = abs(letter.middle - before.middle) / letter.size
         assert gap > 0.6, "the rim's letters collide"
-        words += (" " if gap > 1 else "") + letter.text
-    assert words == f"TURN THE NUMBER RINGS MAKE EVERY SPOKE ADD UP TO {recipe.target}", words
+        words += ("\n" if gap > 5 else " " if gap > 1 else "") + letter.text
+    return words.split("\n")
 
-    covered, edge = max(map(radius_of, upper)), radius_of(base)
+
+def check_rim(base, upper, recipe):
+    """The rule and any hint are printed alike, outside the other discs and clear of the cut."""
+    title, *hints, rule = read_rim(base)
+    assert (title, rule) == ("TURN THE NUMBER RINGS", f"MAKE EVERY SPOKE ADD UP TO {recipe.target}")
+    assert [hint[:-1] for hint in hints] == ["HINT: BLUE ARROW TO "] * recipe.has_hint, hints
+
+    letters = rim_labels(base)
+    assert len({(each.size, each.weight, each.color, distance(each)) for each in letters}) == 1
+    covered, edge = max(map(radius_of, upper)), radius_of(base) - 0.65
     assert all(covered < abs(corner) < edge for letter in letters for corner in letter.corners())
     assert not any(map(rim_labels, upper))
 
@@ -387,7 +398,7 @@ def follow_directions(captions, printed, start, spokes):
 def check_sheets(sheets, name, recipe):
     """Checks all that a visitor is given. Returns the discs as they're printed, the numbers on each
     once it's cut out, and the rings' radii."""
-    _, count, rings, spokes, low, high, _, _ = recipe
+    _, count, rings, spokes, low, high, *_ = recipe
     for number, sheet in enumerate(sheets, 1):
         check_layout(sheet, sheet.discs, sheet.all(Label), gap=3.9, words_margin=9.9)
         check_directions(sheet, f"{name}: sheet {number} of {len(sheets)}", recipe)
@@ -419,6 +430,8 @@ def check_captions_solve(captions, printed, discs, recipe):
     start = random.Random(recipe.options()).choices(range(recipe.spokes), k=recipe.discs)
     reached = follow_directions(captions, printed, start, recipe.spokes)
     assert totals(discs, reached, recipe.spokes) == {recipe.target}, "the directions don't solve it"
+    if recipe.has_hint:
+        assert read_rim(printed[0])[1] == f"HINT: {captions[0].upper()}", "the hint isn't true"
 
 
 def check(recipe, tries_every_setting=True):
@@ -455,6 +468,13 @@ if __name__ == "__main__":
     # Upside down, these targets would read as 6 and 66.
     check(Recipe(1, 4, 3, 12, 1, 5, 9))
     check(Recipe(1, 3, 2, 5, 0, 99, 99))
+
+    # The shortest rim with the longest rule, the most letters on a short one, and the longest.
+    for seed in range(3):
+        check(Recipe(seed, 4, 4, 12, 1, 9, 20, has_hint=True))
+        check(Recipe(seed, 3, 2, 4, 0, 99, 100, has_windows=False, has_hint=True))
+    check(Recipe(14, 4, 2, 24, 1, 20, 21, has_hint=True), tries_every_setting=False)
+    check(Recipe(2**32 - 1, 6, 6, 24, 10, 99, 360, False, True), tries_every_setting=False)
 
     # Sizes change the layout, so try each count of discs with each of rings, and each of spokes.
     # Only the program itself is fast enough to try every setting of the larger ones.

@@ -175,5 +175,10 @@ check(Recipe(1, 2, 2, 18, 1, 9, 10), 2)  # These discs end at 129 mm, and the ne
 check(Recipe(1, 3, 6, 16, 1, 9, 30), 2)
 check(Recipe(1, 6, 6, 22, 0, 99, 297), 3)  # Each toy has five sheets, and a short one last.
 
+# Each toy has its own hint: where sheets are shared, and where numbers are passed over.
+check(Recipe(7, 4, 4, 12, 1, 9, 20, has_hint=True), 3)
+check(Recipe(1, 3, 2, 4, 1, 9, 10, has_hint=True), 9)
+check(Recipe(1, 3, 3, 6, 1, 9, 15, has_windows=False, has_hint=True), 12)
+
 # The key has two pages, with the most columns and the longest numbers.
 check(Recipe(2**32 - 40, 6, 2, 6, 10, 99, 109, has_windows=False), 41)
