@@ -1,6 +1,6 @@
 // Chooses a day's toys, so that no two have the same answer.
-import ./grid { spoke_letter, step }
-import ./puzzle { Puzzle, Recipe }
+import ./grid { spoke_letter }
+import ./puzzle { Puzzle, Recipe, letter_shown }
 import ./toy { is_setting, solves }
 
 pub const max_toys = 200
@@ -40,12 +40,6 @@ pub proof fn letters_solve_one_toy(chosen: Stock, heard: Int, held: Int, setting
       prove letter_shown(made, setting, at + 1) == spoke_letter(made.arrow_target(at + 1))
     }
   }
-}
-
-// Returns the letter on the base's rim that an upper disc's arrow points to.
-spec fn letter_shown(made: Puzzle, setting: [Int], disc: Int) -> Char {
-  on_table = step(made.toy.discs[disc].shape.arrow_spoke(), setting[disc], made.toy.spokes)
-  spoke_letter(step(on_table, -setting[0], made.toy.spokes))
 }
 
 pub const max_passed_in_a_row = 100
