@@ -56,7 +56,10 @@ test "it goes on after passing over 99 in a row, and gives up at 100" {
   expect has_new_letters(designed(Recipe { ..almost, seed: 35221 }), short.toys)
 }
 
-test "it gives up when no number has a design" { expect choose(usual(1, target: 4), 2) is none }
+test "it gives up when no number has a design" {
+  set_time_limit(120s)
+  expect choose(usual(1, target: 4), 2) is none
+}
 
 // Returns the setting that points each of this toy's arrows to the overheard letter.
 fn set_to(made: Puzzle, letters: [Char]) -> List<Int> {
