@@ -46,3 +46,34 @@ None of these breaks a written rule. README.md or NOTES.md names the gap behind 
 8. **An SVG sheet printed straight from Chromium, with its default margins, isn't at full size.** It's
    91% on A4, and 94% on Letter, where its blank foot takes a second page. The sheets all shrink alike,
    so the toy still fits together, but not with sheets from `toys.html`, which print at 100%.
+
+## 2027-01-09, at 7b010a1: a second look, and no bug found
+
+### What was tried, where the first review didn't look
+- A stock of three in each of the 525 sizes of toy, with hints where they're allowed, through
+  test/day_stock.py's checks of shared sheets and the key. All passed.
+- 400 random recipes against three earlier versions, built from the history. Without `--hint`, the
+  output and files match 6fae2e6's byte for byte, and 5cb4dfd's for single toys. The 372 toys that
+  were made have the cuts, numbers and answers that they had at 76f5d99, before there were arrows.
+- The largest count, for every pairing of discs and spokes that has at most 1,100 answers, in a usual
+  and a tight recipe from three seeds. None gave up.
+- 2,760 mostly tight recipes, for time. The slowest took 0.6 s. Eleven gave up, all with six discs,
+  two rings and four or five spokes.
+- Guessing from sizes in 2,936 recipes with 4 to 7 spokes, from 1,000 seeds each, by a caller of the
+  design code. The worst is README.md's with `--no-windows` added. On 2,000 of the built program's
+  toys it measures 20%, which is still the fifth that README.md gives.
+- `toys.html` from Chromium with headers and footers on, a large minimum font, dark mode, a scaled
+  screen, and Legal and A3 paper. Each gave one page to a sheet, at full size.
+- Options before the folder, names that aren't UTF-8, a stock inside another's folder, a hard-linked
+  backup, the hidden files of editors and sync tools, a held lock, a limit of 12 open files, and a
+  stock with a random seed made again from its key. No other file was touched.
+
+### For the owner to decide
+Neither breaks a written rule, and the first review's eight points still stand.
+1. **The hint needs a color printer, and nothing says so.** In gray, the five upper discs' colors all
+   come to between 211 and 218 out of 255. "BLUE ARROW" then names no disc, and the hub that says
+   "Disc 2" is covered. The stall can still go by a disc's place in the stack, though with
+   `--discs 6 --rings 2`, discs 2, 3 and 4 are the same size too.
+2. **A run that can't write its output exits with 101,** which README.md doesn't list. With
+   `toy --seed 7 > /dev/full`, the sheets are all saved and correct, but a script would take the run
+   for a failure.
