@@ -273,6 +273,37 @@ test "a stock takes a puzzle's place, and a puzzle takes a stock's" with scenari
   })
 }
 
+test "getting one toy's answer back leaves its stock as it was" with scenarios {
+  with_tool(() => {
+    expect run_command("day --seed 1 --count 41") == CommandResult {
+      stdout: "Puzzles 1 to 41: in each, just 1 of 1,728 settings makes 20 on every spoke.\n"
+        + "Saved 41 toys on 62 sheets, toys.html, answers-1.svg, answers-2.svg\n",
+    }
+
+    before = files_in("day")
+    for options in ["--seed 8", "--seed 8 --hint"] {
+      refused = run_command("day {options}")
+      expect refused.exit_code == 3 and refused.stdout == "" and files_in("day") == before
+      expect refused.stderr == "number-rings: \"day\" holds a stock, so use another folder\n"
+    }
+
+    expect run_command("day/lost --seed 8") == CommandResult {
+      stdout: "Puzzle 8: just 1 of 1,728 settings makes 20 on every spoke.\n"
+        + "Saved discs-1.svg, discs-2.svg, answer.svg\n",
+    }
+
+    expect letters_in(saved("day/lost/answer.svg")) == "L L L" and files_in("day") == before
+
+    expect run_command("day --seed 20 --count 2") == CommandResult {
+      stdout: "Puzzles 20 to 21: in each, just 1 of 1,728 settings makes 20 on every spoke.\n"
+        + "Saved 2 toys on 3 sheets, toys.html, answers-1.svg\n",
+    }
+
+    expect files_in("day").keys().join(" ")
+      == "toys.html answers-1.svg toys-0001.svg toys-0002.svg toys-0003.svg"
+  })
+}
+
 test "a stock's output names its toys, the numbers passed over and its files" with scenarios {
   set_time_limit(120s)
   (options, found, passed_over, names) = each(
