@@ -109,6 +109,11 @@ fn give_up(message: Str) -> u8 {
 }
 
 fn make_puzzle(recipe: Recipe, folder: Path) -> u8 {
+  // Making one toy never removes or changes a finished stock.
+  claim before io.remove(_, _) { last io.exists(saving.key_path(folder)) returned false }
+  claim before io.save(_, _, _) { last io.exists(saving.key_path(folder)) returned false }
+  claim never uses files except [files.read, io.make_folders, io.lock, io.sync, io.remove, io.save]
+
   made = puzzle.design(recipe) else {
     advice = "Try fewer discs, more spokes, a wider range or a target nearer the middle"
     return give_up("none of {puzzle.max_attempts} designs had just one answer. {advice}")

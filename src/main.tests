@@ -417,6 +417,10 @@ test "two runs at once don't mix a stock with another, or with a puzzle" with sc
   with_tool(() => check_concurrent("toy --seed 1 --count 3 {tiny}", "toy {other} {tiny}"))
 }
 
+test "a stock that's finished while one toy is being made is kept" with scenarios {
+  with_tool(() => check_concurrent("toy --seed 20 {tiny}", "toy --seed 1 --count 3 {tiny}"))
+}
+
 test "a hint is told just before what was saved" with scenarios {
   (options, found, letter, names) = each(
     ("--seed 7 --hint", "7: just 1 of 1,728 settings makes 20", 'D', "discs-1.svg, discs-2.svg"),

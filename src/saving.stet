@@ -14,6 +14,9 @@ pub fn disc_sheet_name(index: Int) -> Text { "discs-{index + 1}.svg" }
 pub fn stock_sheet_name(index: Int) -> Text { "toys-{(index + 1).zero_pad(4)}.svg" }
 pub fn key_name(index: Int) -> Text { "answers-{index + 1}.svg" }
 
+// A stock is finished once this file, its key's first page, is there.
+pub fn key_path(folder: Path) -> Path { "{folder}/{key_name(0)}" }
+
 // The largest toy takes five sheets.
 pub const max_stock_sheets = 5 * stock.max_toys
 
@@ -38,7 +41,7 @@ pub fn save(files: [File], folder: Path) {
   io.make_folders(folder)
   _lock = io.lock("{folder}/")
   io.remove("{folder}/{answer_name}")
-  io.remove("{folder}/{key_name(0)}")
+  io.remove(key_path(folder))
 
   names = own_names()
   for name in io.list_names(folder) {
