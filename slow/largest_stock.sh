@@ -1,6 +1,6 @@
 #!/bin/sh
-# Makes the largest stock, and then replaces it. This takes about a minute, so the gate leaves it
-# out. Run it from the project's top, after `stet build`.
+# Makes the largest stock, fails to put one toy over it, and then replaces it. This takes about a
+# minute, so the gate leaves it out. Run it from the project's top, after `stet build`.
 set -eu
 program=${PROGRAM:-tmp/main}
 folder=$(mktemp -d)
@@ -11,5 +11,8 @@ trap 'rm -r "$folder"' EXIT
 test "$(cat "$folder"/toys-*.svg | grep -c 'class="disc"')" = 1200
 test "$(grep -c 'class="disc"' "$folder/toys.html")" = 1200
 
-"$program" "$folder" --seed 1
-test "$(ls -A "$folder" | wc -l)" -eq 3
+"$program" "$folder" --seed 1 2>&1 | grep -F 'holds a stock'
+test "$(ls -A "$folder" | wc -l)" -eq 1006
+
+"$program" "$folder" --seed 1 --count 2
+test "$(ls -A "$folder" | wc -l)" -eq 5

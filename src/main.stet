@@ -120,7 +120,14 @@ fn make_puzzle(recipe: Recipe, folder: Path) -> u8 {
   }
 
   files = files_of_puzzle(made)
-  saving.save(files, folder) catch e { return io.report(3, "number-rings: {e}") }
+  saving.save_puzzle(files, folder) catch e {
+    return match e {
+      saving.HoldsStock(_) =>
+        io.report(3, "number-rings: {folder} holds a stock, so use another folder")
+      io.Error(reason) => io.report(3, "number-rings: {reason}")
+    }
+  }
+
   Console.print("Puzzle {recipe.seed}: {what_was_checked(recipe)}")
   if made.hint() is some(letter) { Console.print(drawing.hint_words(letter)) }
   Console.print("Saved {files.map(file => file.name).join(", ")}")
@@ -135,7 +142,7 @@ fn make_stock(recipe: Recipe, count: ToyCount, folder: Path) -> u8 {
 
   (pages, key_pages) = (sheets.stock_sheets(chosen), sheets.key_sheets(chosen))
   files = files_of_stock(pages, key_pages)
-  saving.save(files, folder) catch e { return io.report(3, "number-rings: {e}") }
+  saving.save_stock(files, folder) catch e { return io.report(3, "number-rings: {e}") }
 
   (first, last) = (chosen.toys[0].recipe.seed, chosen.toys[count - 1].recipe.seed)
   Console.print("Puzzles {first} to {last}: in each, {what_was_checked(recipe)}")

@@ -1,5 +1,7 @@
 // These tests run the real main on a simulated machine.
-import server/scenarios { CommandResult, check_concurrent, read_file, run_command, write_file }
+import server/scenarios {
+  CommandResult, check_concurrent, main_host, read_file, run_command, write_file,
+}
 import ./carve
 import ./guessing
 
@@ -107,7 +109,7 @@ test "saving removes all six sheets that a puzzle could have, and no look-alike"
 }
 
 test "saving removes any file that a stock could have, and no look-alike" with scenarios {
-  removed = "toys-0001.svg toys-0042.svg toys-1000.svg toys.html answers-1.svg answers-5.svg"
+  removed = "toys-0001.svg toys-0042.svg toys-1000.svg toys.html answers-2.svg answers-5.svg"
   kept = "toys-0000.svg toys-1001.svg toys-1.svg toys-0001.svg.bak toys.htm answers-0.svg "
     + "answers-6.svg answers-01.svg"
   with_tool(() => {
@@ -251,7 +253,7 @@ fn files_in(folder: Str) -> Map<Text, Text> {
   files
 }
 
-test "a stock takes a puzzle's place, and a puzzle takes a stock's" with scenarios {
+test "a stock takes a puzzle's place, but a puzzle doesn't take a stock's" with scenarios {
   with_tool(() => {
     expect run_command("toy --seed 1").exit_code == 0
     expect run_command("toy --seed 7 --count 3") == CommandResult {
@@ -263,13 +265,39 @@ test "a stock takes a puzzle's place, and a puzzle takes a stock's" with scenari
       == "toys.html answers-1.svg "
         + "toys-0001.svg toys-0002.svg toys-0003.svg toys-0004.svg toys-0005.svg"
 
-    expect run_command("toy --seed 8") == CommandResult {
+    before = files_in("toy")
+    refused = run_command("toy --seed 8")
+    expect refused.exit_code == 3 and refused.stdout == ""
+    expect refused.stderr.contains("holds a stock") and files_in("toy") == before
+    expect saved("toy/notes.txt") == "mine"
+  })
+}
+
+test "a puzzle takes an unfinished stock's place" with scenarios {
+  with_tool(() => {
+    for name in ["toys-0001.svg", "answers-2.svg"] { write_file("toy/{name}", "unfinished\n") }
+    expect run_command("toy --seed 8 --hint") == CommandResult {
       stdout: "Puzzle 8: just 1 of 1,728 settings makes 20 on every spoke.\n"
-        + "Saved discs-1.svg, discs-2.svg, answer.svg\n",
+        + "Hint: blue arrow to L\nSaved discs-1.svg, discs-2.svg, answer.svg\n",
     }
 
     expect files_in("toy").keys() == ["discs-1.svg", "discs-2.svg", "answer.svg"]
-    expect saved("toy/notes.txt") == "mine"
+  })
+}
+
+test "a wrong option or a failed design is reported before a stock in the folder" with scenarios {
+  (options, exit_code, complaint) = each(
+    ("--discs 2 --hint", 2, "3 or more discs"),
+    ("--target 4", 2, "--target has to be from 5 to 35"),
+    ("--discs 6 --rings 2 --spokes 5 --high 4 --no-windows", 1, "had just one answer"),
+  )
+
+  with_tool(() => {
+    write_file("toy/answers-1.svg", "a key\n")
+    refused = run_command("toy --seed 1 {options}")
+    expect refused.exit_code == exit_code and refused.stdout == ""
+    expect refused.stderr.contains(complaint) and not refused.stderr.contains("holds a stock")
+    expect files_in("toy").size == 1 and saved("toy/answers-1.svg") == "a key\n"
   })
 }
 
@@ -284,7 +312,7 @@ test "getting one toy's answer back leaves its stock as it was" with scenarios {
     for options in ["--seed 8", "--seed 8 --hint"] {
       refused = run_command("day {options}")
       expect refused.exit_code == 3 and refused.stdout == "" and files_in("day") == before
-      expect refused.stderr == "number-rings: \"day\" holds a stock, so use another folder\n"
+      expect refused.stderr == "number-rings: day holds a stock, so use another folder\n"
     }
 
     expect run_command("day/lost --seed 8") == CommandResult {
@@ -380,14 +408,18 @@ test "without a seed a stock is new, and its key's footer makes it again" with s
 
 test "whatever stops a save, stocks aren't mixed and a key has all its files" with scenarios {
   set_time_limit(120s)
-  (old_run, new_run) = each(
-    ("--seed 1 --count 3", "--seed 20 --count 2"),
-    ("--seed 1 --count 3", "--seed 20"),
-    ("--seed 1", "--seed 20 --count 3"),
+  (old_run, is_finished, new_run) = each(
+    ("--seed 1 --count 3", true, "--seed 20 --count 2"),
+    ("--seed 1 --count 3", false, "--seed 20"),
+    ("--seed 1", true, "--seed 20 --count 3"),
   )
 
   with_tool(() => {
     expect run_command("toy {old_run} {tiny}").exit_code == 0
+    if not is_finished {
+      main_host().edit_disk(disk => { _ = disk.files.swap_remove("toy/answers-1.svg") })
+    }
+
     expect run_command("spare {new_run} {tiny}").exit_code == 0
     (before, after) = (files_in("toy"), files_in("spare"))
 
@@ -403,6 +435,15 @@ test "whatever stops a save, stocks aren't mixed and a key has all its files" wi
 
     // The next run clears up after it.
     expect run_command("toy {new_run} {tiny}").exit_code == 0 and files_in("toy") == after
+  })
+}
+
+test "whatever stops a run for one toy, a finished stock is left as it was" with scenarios {
+  with_tool(() => {
+    expect run_command("toy --seed 1 --count 3 {tiny}").exit_code == 0
+    before = files_in("toy")
+    exit_code = simulate(() => run_command("toy --seed 20 {tiny}").exit_code)
+    expect exit_code != 0 and files_in("toy") == before
   })
 }
 
@@ -475,15 +516,25 @@ test "a stock says that each toy has a hint, after the numbers passed over" with
 }
 
 test "a run without a hint leaves none in the folder" with scenarios {
-  earlier = each("--seed 7 --hint", "--seed 7 --count 3 --hint")
+  (earlier, later, output) = each(
+    (
+      "--seed 7 --hint",
+      "--seed 8",
+      "Puzzle 8: just 1 of 1,728 settings makes 20 on every spoke.\n"
+        + "Saved discs-1.svg, discs-2.svg, answer.svg\n",
+    ),
+    (
+      "--seed 7 --count 3 --hint",
+      "--seed 8 --count 2",
+      "Puzzles 8 to 9: in each, just 1 of 1,728 settings makes 20 on every spoke.\n"
+        + "Saved 2 toys on 3 sheets, toys.html, answers-1.svg\n",
+    ),
+  )
+
   with_tool(() => {
     expect run_command("toy {earlier}").exit_code == 0
-    expect run_command("toy --seed 8") == CommandResult {
-      stdout: "Puzzle 8: just 1 of 1,728 settings makes 20 on every spoke.\n"
-        + "Saved discs-1.svg, discs-2.svg, answer.svg\n",
-    }
-
-    expect run_command("fresh --seed 8").exit_code == 0 and files_in("toy") == files_in("fresh")
+    expect run_command("toy {later}") == CommandResult { stdout: output }
+    expect run_command("fresh {later}").exit_code == 0 and files_in("toy") == files_in("fresh")
     expect not files_in("toy").any((_, page) => page.contains(">:<") or page.contains("--hint"))
   })
 }

@@ -1,4 +1,5 @@
-// Saves a puzzle or a stock, in place of whichever was in the folder.
+// Saves a puzzle or a stock in place of whichever was in the folder, though only a stock may
+// replace a finished stock.
 import file_trees
 import io
 import ./key
@@ -37,9 +38,7 @@ fn is_left_by_crash(name: Str, names: Set<Text>) -> Bool {
 // An earlier run's files are all removed before any is saved, so that the folder never mixes two
 // runs. The answer, or the key's first page, goes first and has to come last in `files`, so that it
 // marks a complete set.
-pub fn save(files: [File], folder: Path) {
-  io.make_folders(folder)
-  _lock = io.lock("{folder}/")
+fn replace_files(files: [File], folder: Path) {
   io.remove("{folder}/{answer_name}")
   io.remove(key_path(folder))
 
@@ -52,4 +51,23 @@ pub fn save(files: [File], folder: Path) {
 
   io.sync(folder)
   for file in files { io.save("{folder}/{file.name}", file.contents) }
+}
+
+fn make_and_lock(folder: Path) -> io.Lock {
+  io.make_folders(folder)
+  io.lock("{folder}/")
+}
+
+pub data HoldsStock {}
+
+pub fn save_puzzle(files: [File], folder: Path) {
+  // The lock comes first, or another run could finish a stock just after the look.
+  _lock = make_and_lock(folder)
+  if io.exists(key_path(folder)) { fail HoldsStock {} }
+  replace_files(files, folder)
+}
+
+pub fn save_stock(files: [File], folder: Path) {
+  _lock = make_and_lock(folder)
+  replace_files(files, folder)
 }
