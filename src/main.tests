@@ -278,7 +278,7 @@ test "a puzzle takes an unfinished stock's place" with scenarios {
     for name in ["toys-0001.svg", "answers-2.svg"] { write_file("toy/{name}", "unfinished\n") }
     expect run_command("toy --seed 8 --hint") == CommandResult {
       stdout: "Puzzle 8: just 1 of 1,728 settings makes 20 on every spoke.\n"
-        + "Hint: blue arrow to L\nSaved discs-1.svg, discs-2.svg, answer.svg\n",
+        + "Hint: blue disc (2nd lowest), arrow to L\nSaved discs-1.svg, discs-2.svg, answer.svg\n",
     }
 
     expect files_in("toy").keys() == ["discs-1.svg", "discs-2.svg", "answer.svg"]
@@ -483,11 +483,18 @@ test "a hint is told just before what was saved" with scenarios {
       'H',
       "discs-1.svg, discs-2.svg",
     ),
+    (
+      "--seed 3 --discs 6 --rings 2 --spokes 4 --low 0 --high 99 --target 100 --hint",
+      "3: just 1 of 1,024 settings makes 100",
+      'A',
+      "discs-1.svg",
+    ),
   )
 
   with_tool(() => {
     expect run_command("toy {options}") == CommandResult {
-      stdout: "Puzzle {found} on every spoke.\nHint: blue arrow to {Char(letter)}\n"
+      stdout: "Puzzle {found} on every spoke.\n"
+        + "Hint: blue disc (2nd lowest), arrow to {Char(letter)}\n"
         + "Saved {names}, answer.svg\n",
     }
   })
@@ -569,6 +576,7 @@ test "two discs get no hint, since it would be their whole answer" with scenario
 test "the help lists --hint, which takes no value" with scenarios {
   with_tool(() => {
     expect run_command("--help").stdout.contains("\n  --hint  ")
+    expect not run_command("--help").stdout.contains("blue arrow")
     expect run_command("toy --hint=D").exit_code == 2
   })
 }

@@ -88,10 +88,10 @@ fn rims_on(page: Str) -> List<Text> {
 }
 
 const plain_rim = "TURNTHENUMBERRINGSMAKEEVERYSPOKEADDUPTO20"
+const hint_to = "HINT:BLUEDISC(2NDLOWEST),ARROWTO"
 
 test "the rim has a hint only if it's asked for, and the answer's pictures agree" {
-  (recipe, rim) =
-    each((usual(7), "{plain_rim}"), (hinted(usual(7)), "{plain_rim}HINT:BLUEARROWTOD"))
+  (recipe, rim) = each((usual(7), "{plain_rim}"), (hinted(usual(7)), "{plain_rim}{hint_to}D"))
   made = designed(recipe)
   expect rims_on(disc_sheets(made.toy, made.recipe, made.hint()).join("")) == [rim]
   expect rims_on(answer_sheet(made)) == [rim, rim]
@@ -100,7 +100,7 @@ test "the rim has a hint only if it's asked for, and the answer's pictures agree
 test "each toy in a stock has its own hint, and the key's rows are the same" {
   chosen = stocked(hinted(usual(7)), 3)
   expect stock_sheets(chosen).flat_map(page => rims_on(page.text()))
-    == ['D', 'L', 'K'].map(letter => "{plain_rim}HINT:BLUEARROWTO{letter}")
+    == ['D', 'L', 'K'].map(letter => "{plain_rim}{hint_to}{letter}")
   expect table_on(key_sheets(chosen)[0]) == table_on(key_sheets(stocked(usual(7), 3))[0])
 }
 

@@ -226,7 +226,8 @@ def check_rim(base, upper, recipe):
     """The rule and any hint are printed alike, outside the other discs and clear of the cut."""
     title, *hints, rule = read_rim(base)
     assert (title, rule) == ("TURN THE NUMBER RINGS", f"MAKE EVERY SPOKE ADD UP TO {recipe.target}")
-    assert [hint[:-1] for hint in hints] == ["HINT: BLUE ARROW TO "] * recipe.has_hint, hints
+    wording = "HINT: BLUE DISC (2ND LOWEST), ARROW TO "
+    assert [hint[:-1] for hint in hints] == [wording] * recipe.has_hint, hints
 
     letters = rim_labels(base)
     assert len({(each.size, each.weight, each.color, distance(each)) for each in letters}) == 1
@@ -473,6 +474,7 @@ if __name__ == "__main__":
     for seed in range(3):
         check(Recipe(seed, 4, 4, 12, 1, 9, 20, has_hint=True))
         check(Recipe(seed, 3, 2, 4, 0, 99, 100, has_windows=False, has_hint=True))
+    check(Recipe(3, 6, 2, 4, 0, 99, 100, has_hint=True))
     check(Recipe(14, 4, 2, 24, 1, 20, 21, has_hint=True), tries_every_setting=False)
     check(Recipe(2**32 - 1, 6, 6, 24, 10, 99, 360, False, True), tries_every_setting=False)
 

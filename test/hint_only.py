@@ -7,7 +7,8 @@ import subprocess
 from pathlib import Path
 
 # The rim's words are printed a letter at a time, each on a line of its own.
-HINT = "".join(f"<g [^\n]*>{letter}</text></g>\n" for letter in [*"HINT:BLUEARROWTO", "[A-Z]"])
+LETTERS = [*map(re.escape, "HINT:BLUEDISC(2NDLOWEST),ARROWTO"), "[A-Z]"]
+HINT = "".join(f"<g [^\n]*>{letter}</text></g>\n" for letter in LETTERS)
 
 
 def run(folder, options):
