@@ -427,12 +427,30 @@ def check_sheets(sheets, name, recipe):
     return printed, discs, radii
 
 
+def check_hint(printed, solved, spokes):
+    """Follows the rim's words on a pinned toy. They have to pick out a disc even in gray, call
+    nothing by a color that it hasn't, and give the letter that its arrow has when it's solved."""
+    hint = read_rim(printed[0])[1].lower()
+    place = re.search(r"(\d)(?:st|nd|rd|th) lowest", hint)
+    assert place, f"'{hint}' names no disc on a toy that's printed in gray"
+    index = int(place[1]) - 1
+    [arrow] = arrows(printed[index])
+
+    fills = {"disc": printed[index].marks[0].fill, "arrow": arrow.fill}
+    for color, thing in re.findall(rf"\b({'|'.join(picture.HUE_ENDS)}) (\w+)", hint):
+        assert picture.color_name(fills[thing]) == color, f"that {thing} isn't {color}"
+
+    as_printed = spokes_turned(degrees_of(max(arrow.lines[0], key=abs) / UP), spokes)
+    letter = spoke_letters(printed[0])[(as_printed + solved[index] - solved[0]) % spokes]
+    assert hint.endswith(f"arrow to {letter.text.lower()}"), "the hint isn't true"
+
+
 def check_captions_solve(captions, printed, discs, recipe):
     start = random.Random(recipe.options()).choices(range(recipe.spokes), k=recipe.discs)
     reached = follow_directions(captions, printed, start, recipe.spokes)
     assert totals(discs, reached, recipe.spokes) == {recipe.target}, "the directions don't solve it"
     if recipe.has_hint:
-        assert read_rim(printed[0])[1] == f"HINT: {captions[0].upper()}", "the hint isn't true"
+        check_hint(printed, reached, recipe.spokes)
 
 
 def check(recipe, tries_every_setting=True):

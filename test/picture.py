@@ -202,11 +202,13 @@ def brightness(color):
     return sum(red_green_blue(color)) / 3
 
 
+HUE_ENDS = {"pink": 20, "orange": 40, "yellow": 70, "green": 170, "blue": 250, "purple": 310}
+
+
 def color_name(color):
     """Returns what a person would call a pale color, going by its hue."""
     hue = 360 * colorsys.rgb_to_hsv(*red_green_blue(color))[0]
-    ends = {20: "pink", 40: "orange", 70: "yellow", 170: "green", 250: "blue", 310: "purple"}
-    return next((name for end, name in ends.items() if hue < end), "pink")
+    return next((name for name, end in HUE_ENDS.items() if hue < end), "pink")
 
 
 def is_black(color):
