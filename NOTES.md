@@ -1,7 +1,7 @@
 # Notes
 
 ## Open questions
-- Should `--hint` be allowed with `--discs 2`? The ticket makes no exception for it. But blue is then the only disc that turns, so the hint would be the whole answer, against rule 6. For now the pair is refused.
+None.
 
 ## Rules that must always hold
 1. The answer works: in that setting, every spoke adds up to the target.
@@ -14,7 +14,7 @@
 8. No two toys in a stock have the same letters, so an overheard answer solves no other toy.
 9. Each row of the key solves the toy that bears its number, and each of its discs is printed just once.
 10. Every rule for a toy made alone holds for each toy in a stock, on a shared sheet too.
-11. A hint is true of the toy that it's printed on: with the blue arrow at that letter, the other discs can be turned to the answer.
+11. A hint is true of the toy that it's printed on: with disc 2's arrow at that letter, the other discs can be turned to the answer. I can tell which disc it means on a pinned toy, even one that's printed in gray.
 12. `--hint` changes no cut, number or answer.
 13. Making one toy never removes or changes a finished stock.
 
@@ -47,8 +47,8 @@
 - The key has 40 toys to a page, in order, on rows that are shaded in turn. A row gives a puzzle's number and each upper disc's letter. Every page heads its columns with the discs' numbers and colors, and has the directions for a pinned toy. Its footer gives the options that make the whole stock again, with the first number that was tried as the seed.
 
 ## Other rules, for a hint
-- With `--hint`, the base's rim also reads "HINT: BLUE ARROW TO D", with the letter that disc 2's arrow points to in the answer. The answer sheet's pictures show it too, and in a stock each toy has its own.
-- The hint is in the size, color and lane of the rim's other words, and clear of them. It's centered a quarter turn clockwise from A, whatever the answer is. Its letter is never underlined, since the words show which way up it is.
+- With `--hint`, the base's rim also reads "HINT: BLUE DISC (2ND LOWEST), ARROW TO D", with the letter that disc 2's arrow points to in the answer. The answer sheet's pictures show it too, and in a stock each toy has its own.
+- The hint is in the size, color and lane of the rim's other words, and clear of them even on the smallest base. It's centered a quarter turn clockwise from A, whatever the answer is. Its letter is never underlined, since the words show which way up it is.
 - `--hint` with two discs is a wrong option, with or without `--count`, and leaves the folder as it was.
-- Just before "Saved", the output has "Hint: blue arrow to D", or for a stock "Each toy has its own hint." A run that fails prints neither.
+- Just before "Saved", the output has "Hint: blue disc (2nd lowest), arrow to D", or for a stock "Each toy has its own hint." A run that fails prints neither.
 - Every footer of a run with `--hint` includes it, on the answer sheet and the key too. The key's rows don't mention hints.

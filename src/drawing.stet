@@ -138,7 +138,11 @@ fn spoke_letters(stack: Toy) -> List<Html> {
   })
 }
 
-pub fn hint_words(letter: Char) -> Text { "Hint: {color(hinted_disc).name} arrow to {letter}" }
+// The disc's place is given too, for a toy that's printed in gray. Its hub is covered once it's
+// pinned.
+pub fn hint_words(letter: Char) -> Text {
+  "Hint: {color(hinted_disc).name} disc (2nd lowest), arrow to {letter}"
+}
 
 fn rim_words(stack: Toy, recipe: Recipe, hint: Char?) -> Html {
   middle = F64(radius(stack, 0)) - 1.6

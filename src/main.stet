@@ -25,7 +25,7 @@ data Options {
   high: Number = 9,  // the largest number
   target: Int?,  // what each spoke adds up to, by default midway between the least and the most
   no_windows: Bool,  // cut only notches, which scissors can reach from the edge
-  hint: Bool,  // print on the rim where the blue arrow goes (needs 3 or more discs)
+  hint: Bool,  // print on the rim where the blue disc goes (needs 3 or more discs)
 } where low < high, "--low has to be below --high"
 
 Options is cli.Cli { folder as "FOLDER", count as "--count N" }
