@@ -1,5 +1,5 @@
 #!/usr/bin/env python3
-"""Prints toys.html from Chromium, on A4 and on Letter, and measures each page of the PDF."""
+"""Prints from Chromium's defaults, on A4 and on Letter, and measures each page of the PDF."""
 import base64
 import json
 import os
@@ -95,12 +95,22 @@ def disc_colors_on(page):
     return [fill.hex() for fill in fills if 150 < min(fill) < 255]
 
 
+def check_alone(browser, file):
+    browser.open(file)
+    for paper, size in PAPERS.items():
+        pages = pages_of(browser.print(*size))
+        [(_, _, scale)] = sheets_on(pages[0])
+        assert abs(scale - 1) < 0.001, f"{file} is printed on {paper} at a scale of {scale}"
+        assert len(pages) == 1, f"{file} took {len(pages)} of {paper}"
+
+
 program = shutil.which("chromium")
 if program is None:
     Path(os.environ["SKIP_FILE"]).write_text("Chromium isn't installed")
     sys.exit()
 
 subprocess.run([os.environ["PROGRAM"], "stock", "--seed", "1", "--count", "41"], check=True)
+subprocess.run([os.environ["PROGRAM"], "toy", "--seed", "7"], check=True)
 sheets = [sheet.read_text() for sheet in sorted(Path("stock").glob("toys-*.svg"))]
 
 # It's printed away from the other files, so it can't be relying on them.
@@ -115,5 +125,7 @@ try:
             assert abs(scale - 1) < 0.001, f"{paper} is printed at a scale of {scale}"
             assert abs(left - (width - 210) / 2) < 0.5 and abs(top - height) < 0.5, (left, top)
             assert disc_colors_on(page) == re.findall(r'fill="#(\w{6})"', sheet), "wrong discs"
+
+    check_alone(browser, Path("toy/discs-1.svg"))
 finally:
     browser.close()
