@@ -95,28 +95,12 @@ def disc_colors_on(page):
     return [fill.hex() for fill in fills if 150 < min(fill) < 255]
 
 
-def check_alone(browser, file):
-    browser.open(file)
-    for paper, size in PAPERS.items():
-        pages = pages_of(browser.print(*size))
-        [(_, _, scale)] = sheets_on(pages[0])
-        assert abs(scale - 1) < 0.001, f"{file} is printed on {paper} at a scale of {scale}"
-        assert len(pages) == 1, f"{file} took {len(pages)} of {paper}"
-
-
-program = shutil.which("chromium")
-if program is None:
-    Path(os.environ["SKIP_FILE"]).write_text("Chromium isn't installed")
-    sys.exit()
-
-subprocess.run([os.environ["PROGRAM"], "stock", "--seed", "1", "--count", "41"], check=True)
-subprocess.run([os.environ["PROGRAM"], "toy", "--seed", "7"], check=True)
-sheets = [sheet.read_text() for sheet in sorted(Path("stock").glob("toys-*.svg"))]
-
-# It's printed away from the other files, so it can't be relying on them.
-browser = Browser(program)
-try:
-    browser.open(Path("stock/toys.html").rename("toys.html"))
+def check_job(browser, stock):
+    """It's printed away from the other files, so it can't be relying on them. Returns its scale on
+    each paper."""
+    sheets = [sheet.read_text() for sheet in sorted(stock.glob("toys-*.svg"))]
+    browser.open((stock / "toys.html").rename("toys.html"))
+    scales = {}
     for paper, (width, height) in PAPERS.items():
         pages = pages_of(browser.print(width, height))
         assert len(pages) == len(sheets), f"{len(sheets)} sheets took {len(pages)} of {paper}"
@@ -125,7 +109,39 @@ try:
             assert abs(scale - 1) < 0.001, f"{paper} is printed at a scale of {scale}"
             assert abs(left - (width - 210) / 2) < 0.5 and abs(top - height) < 0.5, (left, top)
             assert disc_colors_on(page) == re.findall(r'fill="#(\w{6})"', sheet), "wrong discs"
+        scales[paper] = scale
+    return scales
 
-    check_alone(browser, Path("toy/discs-1.svg"))
+
+def check_alone(browser, file, job_scales):
+    """It takes one page, which holds all of it, at the size that it would have in a job."""
+    browser.open(file)
+    for paper, (width, height) in PAPERS.items():
+        pages = pages_of(browser.print(width, height))
+        [(left, top, scale)] = sheets_on(pages[0])
+        for wanted in (1, job_scales[paper]):
+            assert abs(scale - wanted) < 0.001, f"{file} is printed on {paper} at {scale:.1%}"
+        assert len(pages) == 1, f"{file} took {len(pages)} of {paper}"
+        assert -0.5 < left < width - 209.5 and 278.5 < top < height + 0.5, (file, left, top)
+
+
+program = shutil.which("chromium")
+if program is None:
+    Path(os.environ["SKIP_FILE"]).write_text("Chromium isn't installed")
+    sys.exit()
+
+for run in [
+    "made/stock --seed 1 --count 41",
+    "made/usual --seed 7",
+    "made/smallest --seed 1 --discs 2 --rings 2 --spokes 4",
+    "made/largest --seed 1 --discs 6 --rings 6 --spokes 24 --low 0 --high 99 --hint",
+]:
+    subprocess.run([os.environ["PROGRAM"], *run.split()], check=True)
+
+browser = Browser(program)
+try:
+    job_scales = check_job(browser, Path("made/stock"))
+    for file in sorted(Path("made").glob("*/*.svg")):
+        check_alone(browser, file, job_scales)
 finally:
     browser.close()
