@@ -17,6 +17,8 @@ None.
 11. A hint is true of the toy that it's printed on: with disc 2's arrow at that letter, the other discs can be turned to the answer. I can tell which disc it means on a pinned toy, even one that's printed in gray.
 12. `--hint` changes no cut, number or answer.
 13. Making one toy never removes or changes a finished stock.
+14. A sheet prints at the same size by itself as from `toys.html`.
+15. The same options give the same cuts, numbers and answers as in earlier versions.
 
 ## Other rules
 - A toy has 2 to 6 discs, 2 to 6 rings, 4 to 24 spokes and numbers from 0 to 99. Its answer takes one sheet, however large the toy.
@@ -33,7 +35,7 @@ None.
 - From the base up, the discs are yellow, blue, pink, green, purple and orange. The answer's caption for an upper disc gives its number, its color and its arrow's letter, and its pictures show the letters and arrows.
 - Any run that saves first removes every file that a puzzle or a stock could have, and no other: `answer.svg`, `discs-1.svg` to `discs-6.svg`, `toys-0001.svg` to `toys-1000.svg`, `toys.html`, and `answers-1.svg` to `answers-5.svg`, with any hidden part of one that a crash left. So a save that fails can lose the earlier set. `answer.svg` or `answers-1.svg` goes first and is saved last, so a folder with neither holds an unfinished set.
 - A run without `--count` refuses a folder with anything named `answers-1.svg`. It prints nothing on standard output, says that the folder "holds a stock" and to use another, and leaves it as it was. A wrong option or a failed design is reported first. An unfinished stock is cleared like any other set, and a folder inside a stock's may be used.
-- Anyone who has the program can get the answer from a sheet's footer. That's how the stall replaces a lost one, so the same options have to give the same puzzle in later versions.
+- Anyone who has the program can get the answer from a sheet's footer. That's how the stall replaces a lost one.
 
 ## Other rules, for a stock
 - `--count` is from 2 to 200, and at most (spokes − 1) to the power of (discs − 1). Any other count is a wrong option, whose message gives the bounds for that recipe.

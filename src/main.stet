@@ -87,13 +87,13 @@ fn files_of_puzzle(made: Puzzle) -> List<File> {
 fn files_of_stock(pages: [Html], key_pages: [Html]) -> List<File> {
   var files = List<File>()
   for index, page in pages {
-    files.push(File { name: saving.stock_sheet_name(index), contents: page.xml() })
+    files.push(File { name: saving.stock_sheet_name(index), contents: svg.file(page) })
   }
 
   job = svg.print_job("Turn the Number Rings", pages)
   files.push(File { name: saving.print_job_name, contents: job })
   for index, page in reverse key_pages {
-    files.push(File { name: saving.key_name(index), contents: page.xml() })
+    files.push(File { name: saving.key_name(index), contents: svg.file(page) })
   }
 
   files

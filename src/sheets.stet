@@ -85,7 +85,7 @@ pub fn disc_sheets(stack: Toy, recipe: Recipe, hint: Char?) -> List<Text> {
   claim 1 <= result.size <= stack.discs.size
 
   List.filled_by(extent_of(stack).sheets, sheet => {
-    whole_sheet(discs_to_cut("Turn the Number Rings", stack, recipe, hint, sheet)).xml()
+    svg.file(whole_sheet(discs_to_cut("Turn the Number Rings", stack, recipe, hint, sheet)))
   })
 }
 
@@ -169,7 +169,7 @@ pub fn answer_sheet(made: Puzzle) -> Text {
   ]
   pictures = [solved_toy(made)] + discs_taken_apart(made)
   title = "The answer to puzzle {made.recipe.seed}"
-  whole_sheet(Contents { title, directions, pictures, options: options_for(made.recipe) }).xml()
+  svg.file(whole_sheet(Contents { title, directions, pictures, options: options_for(made.recipe) }))
 }
 
 // So do these, which stand in for a stock's answer sheets.

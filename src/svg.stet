@@ -56,6 +56,12 @@ pub fn page(title: Str, parts: [Html]) -> Html {
     """
 }
 
+// Returns a sheet as a file of its own. It has its margins already, so it asks for none from a
+// browser, which would shrink it to fit inside them. An Html can't have a style inside an SVG.
+pub fn file(sheet: Html) -> Text {
+  sheet.xml().replace("</title>", "</title>\n<style>@page \{ margin: 0 }</style>")
+}
+
 // Returns a web page that prints these sheets, one to a page. It names no size of paper, so the
 // printer's own is used. Each sheet's blank foot is trimmed, since one that only just fitted on
 // Letter could spill onto a second page. Its sides are clipped for a like reason: a browser shrinks

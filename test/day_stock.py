@@ -132,7 +132,8 @@ def check_print_job():
     """It has the visitors' sheets in order, and beyond them no words and nothing to fetch."""
     job = File("stock/toys.html").read_text()
     sheets = [File(name).read_text() for name in sorted(glob.glob("stock/toys-*.svg"))]
-    assert re.findall(r"<div>(.*?)</div>", job, re.S) == sheets
+    unstyled = [sheet.replace(f"<style>{picture.PAGE_STYLE}</style>\n", "") for sheet in sheets]
+    assert re.findall(r"<div>(.*?)</div>", job, re.S) == unstyled
     rest = re.sub(r"<div>.*?</div>|<style>[^<(]*</style>", "", job, flags=re.S)
     assert "".join(rest.split("\n")) == (
         '<!doctype html><html lang="en"><meta charset="utf-8">'

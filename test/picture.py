@@ -7,9 +7,11 @@ import xml.etree.ElementTree as ElementTree
 from dataclasses import dataclass, field
 
 SVG = "{http://www.w3.org/2000/svg}"
+PAGE_STYLE = "@page { margin: 0 }"
 ATTRIBUTES = {
     "svg": {"width", "height", "viewBox", "font-family", "text-anchor"},
     "title": set(),
+    "style": set(),
     "rect": {"width", "height", "fill"},
     "g": {"class", "transform", "font-family"},
     "text": {"y", "font-size", "font-weight", "fill"},
@@ -179,8 +181,9 @@ def paint(element, frame, font, drawing):
 def read(name):
     """Returns the page, which has to fit both A4 and Letter paper at one unit to a millimeter."""
     svg = ElementTree.parse(name).getroot()
-    title, background, *rest = svg
-    assert [tag_of(each) for each in (svg, title, background)] == ["svg", "title", "rect"]
+    title, style, background, *rest = svg
+    tags = [tag_of(each) for each in (svg, title, style, background)]
+    assert tags == ["svg", "title", "style", "rect"] and style.text == PAGE_STYLE
     assert (svg.get("width"), svg.get("height")) == ("210mm", "279mm")
     assert (svg.get("viewBox"), svg.get("text-anchor")) == ("0 0 210 279", "middle")
     assert background.get("fill") == "#fff"
