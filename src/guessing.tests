@@ -1,5 +1,7 @@
 // A visitor who has seen other toys of a recipe, and guesses the answer from sizes alone.
-import ./puzzle { Puzzle }
+import ./grid { RingCount }
+import ./numbers { Goal }
+import ./puzzle { DiscCount, Puzzle, Recipe }
 import ./toy { Toy }
 
 // For each disc and size, how much that size raises the log odds that a number there is real.
@@ -57,4 +59,23 @@ pub fn median_place(toys: [Puzzle]) -> F64 {
   hints = hints_from(toys[..half])
   places = toys[half..].map(made => answer_place(made, hints)).sorted_by(place => place)
   places[places.size / 2]
+}
+
+// This has to say what README.md does.
+fn is_called_safe(recipe: Recipe) -> Bool {
+  goal = recipe.goal
+  from_end = min(goal.target - goal.rings * goal.low, goal.rings * goal.high - goal.target)
+  recipe.discs < 4 or (recipe.discs == 4 and from_end > 1)
+}
+
+fn toys_of(recipe: Recipe) -> List<Puzzle> {
+  List.filled_by(2000, seed => Recipe { ..recipe, seed: u32(seed) }).filter_map(puzzle.design)
+}
+
+test "README.md warns of two recipes with few discs whose sizes tell" {
+  (discs, rings, target) = each((4, 4, 6), (3, 3, 4))
+  goal = Goal { rings: RingCount(rings), low: 1, high: 9, target }
+  recipe = Recipe { seed: 0, discs: DiscCount(discs), spokes: 5, goal, openings: :notches_only }
+  expect 0.3 < median_place(toys_of(recipe)) < 0.4
+  expect not is_called_safe(recipe)
 }
