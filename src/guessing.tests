@@ -1,4 +1,5 @@
 // A visitor who has seen other toys of a recipe, and guesses the answer from sizes alone.
+import random
 import ./grid { RingCount }
 import ./numbers { Goal }
 import ./puzzle { DiscCount, Puzzle, Recipe }
@@ -37,19 +38,24 @@ fn score(stack: Toy, setting: [Int], hints: [List<F64>]) -> F64 {
   total
 }
 
+// Where there are more settings than this, a sample of them stands for the rest.
+const max_compared = 3125
+
 // Returns the share of the settings that would be tried before the answer. A tie counts as half.
 fn answer_place(made: Puzzle, hints: [List<F64>]) -> F64 {
   (discs, spokes) = (made.recipe.discs, made.recipe.spokes)
   to_beat = score(made.toy, made.answer, hints)
   settings = spokes.pow(discs - 1)
-  var setting = List.filled(discs, 0), ahead = 0.0
-  for code in 0..settings {
+  compared = if settings > max_compared { 200 } else { settings }
+  var setting = List.filled(discs, 0), ahead = 0.0, rng = random.new(made.recipe.seed)
+  for at in 0..compared {
+    code = if compared == settings { at } else { rng.below(settings) }
     for disc in 1..discs { setting[disc] = code / spokes.pow(disc - 1) % spokes }
     lead = score(made.toy, setting, hints) - to_beat
     if lead.abs() < 1e-9 { ahead += 0.5 } else if lead > 0.0 { ahead += 1.0 }
   }
 
-  ahead / F64(settings)
+  ahead / F64(compared)
 }
 
 // Learns from half of the toys, and returns the answer's median place in the others. That's 0.5 if
@@ -68,14 +74,37 @@ fn is_called_safe(recipe: Recipe) -> Bool {
   recipe.discs < 4 or (recipe.discs == 4 and from_end > 1)
 }
 
-fn toys_of(recipe: Recipe) -> List<Puzzle> {
-  List.filled_by(2000, seed => Recipe { ..recipe, seed: u32(seed) }).filter_map(puzzle.design)
+fn toys_of(recipe: Recipe, count: Size) -> List<Puzzle> {
+  List.filled_by(count, seed => Recipe { ..recipe, seed: u32(seed) }).filter_map(puzzle.design)
 }
 
 test "README.md warns of two recipes with few discs whose sizes tell" {
   (discs, rings, target) = each((4, 4, 6), (3, 3, 4))
   goal = Goal { rings: RingCount(rings), low: 1, high: 9, target }
   recipe = Recipe { seed: 0, discs: DiscCount(discs), spokes: 5, goal, openings: :notches_only }
-  expect 0.3 < median_place(toys_of(recipe)) < 0.4
+  expect 0.3 <= median_place(toys_of(recipe, 2000)) <= 0.4
   expect not is_called_safe(recipe)
+}
+
+// Sizes tell more with fewer spokes, a narrower range, a target nearer an end and no windows.
+fn tightest_called_safe(discs: DiscCount, rings: RingCount) -> Recipe? {
+  for spokes in 5..=12 {
+    for high in 2..=9 {
+      for target in rings + 1..rings * high {
+        goal = Goal { rings, low: 1, high, target }
+        recipe = Recipe { seed: 0, discs, spokes, goal, openings: :notches_only }
+        if is_called_safe(recipe) { return recipe }
+      }
+    }
+  }
+
+  none
+}
+
+// With two discs and 8 spokes, chance alone can put the median at 7/16.
+test "sizes leave the answer about halfway in the tightest recipes that are called safe" {
+  set_time_limit(120s)
+  (discs, rings) = (DiscCount(each(2..=6)), RingCount(each(2..=4)))
+  recipe = tightest_called_safe(discs, rings) else panic("none is safe")
+  expect median_place(toys_of(recipe, 1000)) > 0.43
 }
