@@ -7,7 +7,7 @@ None.
 1. The answer works: in that setting, every spoke adds up to the target.
 2. No other setting does, apart from turning the whole toy.
 3. Each disc stays in one piece when I cut it out.
-4. I can't tell a decoy by its size, beyond the slight skew that README.md describes.
+4. I can't tell a decoy by its size, in a recipe that README.md calls safe. In any other, sizes tell no more than it warns of.
 5. The toy that I print and pin together is the one that was checked, and the answer sheet shows that toy.
 6. The sheets that I hand to a visitor don't give the answer away, and their letters and arrows tell nothing about it.
 7. On a pinned toy, following the answer's directions always reaches the one answer.

@@ -70,8 +70,8 @@ pub fn median_place(toys: [Puzzle]) -> F64 {
 // This has to say what README.md does.
 fn is_called_safe(recipe: Recipe) -> Bool {
   goal = recipe.goal
-  from_end = min(goal.target - goal.rings * goal.low, goal.rings * goal.high - goal.target)
-  recipe.discs < 4 or (recipe.discs == 4 and from_end > 1)
+  default_target = goal.rings * (goal.low + goal.high) / 2
+  recipe.spokes >= 8 and goal.high - goal.low >= 8 and goal.target == default_target
 }
 
 fn toys_of(recipe: Recipe, count: Size) -> List<Puzzle> {
