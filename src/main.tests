@@ -1,15 +1,10 @@
 // These tests run the real main on a simulated machine.
 import server/scenarios {
-  CommandResult, check_concurrent, main_host, read_file, run_command, write_file,
+  CommandResult, check_concurrent, read_file, remove_file, run_command, write_file,
 }
 import ./carve
+import ./command { expect_refusal, files_in, refusal_of, saved, tiny, too_tight, with_tool }
 import ./guessing
-
-fn with_tool(scene: fn()) {
-  scenarios.run(main, autostart: false, files: [("toy/notes.txt", "mine")], scene)
-}
-
-fn saved(path: Str) -> Text { read_file(path) else panic("{path} is missing") }
 
 test "it saves the usual puzzle on two sheets, with its answer" with scenarios {
   with_tool(() => {
@@ -134,35 +129,9 @@ test "saving removes the hidden file that a killed run left, and nobody else's" 
   })
 }
 
-fn puzzle_in(folder: Str) -> List<Text?> {
-  ["discs-1.svg", "discs-2.svg", "answer.svg"].map(name => read_file("{folder}/{name}"))
-}
-
-fn is_part_of(files: [Text?], whole: [Text?]) -> Bool {
-  [0, 1, 2].all(at => files[at] is none or files[at] == whole[at])
-}
-
-test "whatever stops a save, puzzles aren't mixed and an answer has all its sheets" with scenarios {
-  two_sheets = "--discs 2 --rings 5 --spokes 4"
-  with_tool(() => {
-    expect run_command("toy --seed 1 {two_sheets}").exit_code == 0
-    expect run_command("spare --seed 2 {two_sheets}").exit_code == 0
-    (before, after) = (puzzle_in("toy"), puzzle_in("spare"))
-    expect (before + after).all(file => file is not none)
-
-    exit_code = simulate(() => run_command("toy --seed 2 {two_sheets}").exit_code)
-    left = puzzle_in("toy")
-    expect is_part_of(left, before) or is_part_of(left, after)
-    expect read_file("toy/answer.svg") is none or left == before or left == after
-    expect exit_code != 0 or left == after
-    expect saved("toy/notes.txt") == "mine"
-  })
-}
-
 test "two runs at once don't mix their puzzles" with scenarios {
-  small = "--discs 2 --rings 2 --spokes 4"
   with_tool(
-    () => check_concurrent("toy --seed 1 --discs 2 --rings 5 --spokes 4", "toy --seed 2 {small}")
+    () => check_concurrent("toy --seed 1 --discs 2 --rings 5 --spokes 4", "toy --seed 2 {tiny}")
   )
 }
 
@@ -179,11 +148,7 @@ test "options out of range are refused" with scenarios {
     ("--target 36", "--target has to be from 5 to 35"),
   )
 
-  with_tool(() => {
-    refused = run_command("toy {options}")
-    expect refused.exit_code == 2 and refused.stderr.contains(complaint)
-    expect read_file("toy/discs-1.svg") is none
-  })
+  with_tool(() => expect_refusal("toy {options}", 2, complaint))
 }
 
 test "five or six discs need a target well inside the possible totals" with scenarios {
@@ -198,10 +163,7 @@ test "five or six discs need a target well inside the possible totals" with scen
 
   with_tool(() => {
     expect run_command("toy --seed 2").exit_code == 0
-    before = puzzle_in("toy")
-    refused = run_command("toy --seed 1 {options}")
-    expect refused.exit_code == 2 and refused.stdout == "" and refused.stderr.contains(complaint)
-    expect puzzle_in("toy") == before
+    expect_refusal("toy --seed 1 {options}", 2, complaint)
   })
 }
 
@@ -228,29 +190,13 @@ test "no recipe lets sizes put the answer among the first guesses" with scenario
 test "when no design has one answer, it says so and keeps the last puzzle" with scenarios {
   with_tool(() => {
     expect run_command("toy --seed 1").exit_code == 0
-    refused = run_command("toy --seed 1 --discs 6 --rings 2 --spokes 5 --high 4 --no-windows")
-    expect refused.exit_code == 1 and refused.stderr.contains("had just one answer")
+    expect_refusal("toy --seed 1 {too_tight}", 1, "had just one answer")
     expect saved("toy/discs-1.svg").contains(">Puzzle 1<")
   })
 }
 
 test "a folder that can't be made is reported" with scenarios {
-  with_tool(() => {
-    refused = run_command("toy/notes.txt")
-    expect refused.exit_code == 3 and refused.stdout == "" and refused.stderr.contains("notes.txt")
-  })
-}
-
-// Returns the files that are in a folder, of all that these tests' runs could save.
-fn files_in(folder: Str) -> Map<Text, Text> {
-  names = "discs-1.svg discs-2.svg answer.svg toys.html answers-1.svg answers-2.svg answers-3.svg"
-  var files = Map<Text, Text>()
-  for name in names.words().map(word => Text(word))
-      + List.filled_by(200, index => "toys-{index.zero_pad(4)}.svg") {
-    if read_file("{folder}/{name}") is some(contents) { files[name] = contents }
-  }
-
-  files
+  with_tool(() => expect_refusal("toy/notes.txt", 3, "notes.txt"))
 }
 
 test "a stock takes a puzzle's place, but a puzzle doesn't take a stock's" with scenarios {
@@ -262,13 +208,10 @@ test "a stock takes a puzzle's place, but a puzzle doesn't take a stock's" with 
     }
 
     expect files_in("toy").keys().join(" ")
-      == "toys.html answers-1.svg "
-        + "toys-0001.svg toys-0002.svg toys-0003.svg toys-0004.svg toys-0005.svg"
+      == "answers-1.svg notes.txt "
+        + "toys-0001.svg toys-0002.svg toys-0003.svg toys-0004.svg toys-0005.svg toys.html"
 
-    before = files_in("toy")
-    refused = run_command("toy --seed 8")
-    expect refused.exit_code == 3 and refused.stdout == ""
-    expect refused.stderr.contains("holds a stock") and files_in("toy") == before
+    expect_refusal("toy --seed 8", 3, "holds a stock")
     expect saved("toy/notes.txt") == "mine"
   })
 }
@@ -281,7 +224,7 @@ test "a puzzle takes an unfinished stock's place" with scenarios {
         + "Hint: blue disc (2nd lowest), arrow to L\nSaved discs-1.svg, discs-2.svg, answer.svg\n",
     }
 
-    expect files_in("toy").keys() == ["discs-1.svg", "discs-2.svg", "answer.svg"]
+    expect files_in("toy").keys() == ["answer.svg", "discs-1.svg", "discs-2.svg", "notes.txt"]
   })
 }
 
@@ -289,15 +232,13 @@ test "a wrong option or a failed design is reported before a stock in the folder
   (options, exit_code, complaint) = each(
     ("--discs 2 --hint", 2, "3 or more discs"),
     ("--target 4", 2, "--target has to be from 5 to 35"),
-    ("--discs 6 --rings 2 --spokes 5 --high 4 --no-windows", 1, "had just one answer"),
+    ("{too_tight}", 1, "had just one answer"),
   )
 
   with_tool(() => {
     write_file("toy/answers-1.svg", "a key\n")
-    refused = run_command("toy --seed 1 {options}")
-    expect refused.exit_code == exit_code and refused.stdout == ""
-    expect refused.stderr.contains(complaint) and not refused.stderr.contains("holds a stock")
-    expect files_in("toy").size == 1 and saved("toy/answers-1.svg") == "a key\n"
+    message = refusal_of("toy --seed 1 {options}", exit_code)
+    expect message.contains(complaint) and not message.contains("holds a stock")
   })
 }
 
@@ -308,13 +249,12 @@ test "getting one toy's answer back leaves its stock as it was" with scenarios {
         + "Saved 41 toys on 62 sheets, toys.html, answers-1.svg, answers-2.svg\n",
     }
 
-    before = files_in("day")
     for options in ["--seed 8", "--seed 8 --hint"] {
-      refused = run_command("day {options}")
-      expect refused.exit_code == 3 and refused.stdout == "" and files_in("day") == before
-      expect refused.stderr == "number-rings: day holds a stock, so use another folder\n"
+      expect refusal_of("day {options}", 3)
+        == "number-rings: day holds a stock, so use another folder\n"
     }
 
+    before = files_in("day")
     expect run_command("day/lost --seed 8") == CommandResult {
       stdout: "Puzzle 8: just 1 of 1,728 settings makes 20 on every spoke.\n"
         + "Saved discs-1.svg, discs-2.svg, answer.svg\n",
@@ -328,7 +268,7 @@ test "getting one toy's answer back leaves its stock as it was" with scenarios {
     }
 
     expect files_in("day").keys().join(" ")
-      == "toys.html answers-1.svg toys-0001.svg toys-0002.svg toys-0003.svg"
+      == "answers-1.svg toys-0001.svg toys-0002.svg toys-0003.svg toys.html"
   })
 }
 
@@ -348,13 +288,13 @@ test "a stock's output names its toys, the numbers passed over and its files" wi
       "25 toys on 25 sheets, toys.html, answers-1.svg",
     ),
     (
-      "--seed 4294967295 --count 2 --discs 2 --rings 2 --spokes 4",
+      "--seed 4294967295 --count 2 {tiny}",
       "4294967295 to 1: in each, just 1 of 4 settings makes 10",
       "0",
       "2 toys on 1 sheet, toys.html, answers-1.svg",
     ),
     (
-      "--seed 1 --count 3 --discs 6 --rings 2 --spokes 5 --high 4 --no-windows",
+      "--seed 1 --count 3 {too_tight}",
       "4 to 8: in each, just 1 of 3,125 settings makes 5",
       "1, 2, 3, 6, 7",
       "3 toys on 3 sheets, toys.html, answers-1.svg",
@@ -367,8 +307,6 @@ test "a stock's output names its toys, the numbers passed over and its files" wi
     }
   })
 }
-
-const tiny = "--discs 2 --rings 2 --spokes 4"
 
 test "a wrong count, or giving up, leaves the folder as it was" with scenarios {
   easy = "--discs 3 --rings 3 --spokes 6 --no-windows"
@@ -385,10 +323,7 @@ test "a wrong count, or giving up, leaves the folder as it was" with scenarios {
 
   with_tool(() => {
     expect run_command("toy --seed 2 --count 3 {tiny}").exit_code == 0
-    before = files_in("toy")
-    refused = run_command("toy {options}")
-    expect refused.exit_code == exit_code and refused.stdout == ""
-    expect refused.stderr.contains(complaint) and files_in("toy") == before
+    expect_refusal("toy {options}", exit_code, complaint)
   })
 }
 
@@ -406,25 +341,33 @@ test "without a seed a stock is new, and its key's footer makes it again" with s
   })
 }
 
-test "whatever stops a save, stocks aren't mixed and a key has all its files" with scenarios {
+// A run that's killed may leave a hidden part of the file that it was saving.
+fn visible_files_in(folder: Str) -> Map<Text, Text> {
+  var files = files_in(folder)
+  files.retain((name, _) => not name.starts_with("."))
+  files
+}
+
+test "whatever stops a save, no runs are mixed and no answer lacks a sheet" with scenarios {
   set_time_limit(120s)
-  (old_run, is_finished, new_run) = each(
-    ("--seed 1 --count 3", true, "--seed 20 --count 2"),
-    ("--seed 1 --count 3", false, "--seed 20"),
-    ("--seed 1", true, "--seed 20 --count 3"),
+  two_sheets = "--discs 2 --rings 5 --spokes 4"
+  (old_run, is_finished, new_run, new_files) = each(
+    ("--seed 1 {two_sheets}", true, "--seed 2 {two_sheets}", 3),
+    ("--seed 1 --count 3 {tiny}", true, "--seed 20 --count 2 {tiny}", 3),
+    ("--seed 1 --count 3 {tiny}", false, "--seed 20 {tiny}", 2),
+    ("--seed 1 {tiny}", true, "--seed 20 --count 3 {tiny}", 4),
   )
 
   with_tool(() => {
-    expect run_command("toy {old_run} {tiny}").exit_code == 0
-    if not is_finished {
-      main_host().edit_disk(disk => { _ = disk.files.swap_remove("toy/answers-1.svg") })
-    }
+    expect run_command("toy {old_run}").exit_code == 0
+    if not is_finished { remove_file("toy/answers-1.svg") }
 
-    expect run_command("spare {new_run} {tiny}").exit_code == 0
+    expect run_command("spare {new_run}").exit_code == 0 and files_in("spare").size == new_files
+    write_file("spare/notes.txt", "mine")
     (before, after) = (files_in("toy"), files_in("spare"))
 
-    exit_code = simulate(() => run_command("toy {new_run} {tiny}").exit_code)
-    left = files_in("toy")
+    exit_code = simulate(() => run_command("toy {new_run}").exit_code)
+    left = visible_files_in("toy")
     expect left.all((name, contents) => before.get(name) == contents)
       or left.all((name, contents) => after.get(name) == contents)
     expect not (left.has("answers-1.svg") or left.has("answer.svg"))
@@ -434,7 +377,7 @@ test "whatever stops a save, stocks aren't mixed and a key has all its files" wi
     expect saved("toy/notes.txt") == "mine"
 
     // The next run clears up after it.
-    expect run_command("toy {new_run} {tiny}").exit_code == 0 and files_in("toy") == after
+    expect run_command("toy {new_run}").exit_code == 0 and files_in("toy") == after
   })
 }
 
@@ -541,35 +484,29 @@ test "a run without a hint leaves none in the folder" with scenarios {
   with_tool(() => {
     expect run_command("toy {earlier}").exit_code == 0
     expect run_command("toy {later}") == CommandResult { stdout: output }
+    write_file("fresh/notes.txt", "mine")
     expect run_command("fresh {later}").exit_code == 0 and files_in("toy") == files_in("fresh")
     expect not files_in("toy").any((_, page) => page.contains(">:<") or page.contains("--hint"))
   })
 }
 
 test "a run that fails prints no hint, and keeps its exit code" with scenarios {
-  (command, exit_code, complaint) = each(
-    ("toy --seed 1 --discs 6 --rings 2 --spokes 5 --high 4 --no-windows", 1, "just one answer"),
+  (arguments, exit_code, complaint) = each(
+    ("toy --seed 1 {too_tight}", 1, "just one answer"),
     ("toy --target 4", 2, "--target has to be from 5 to 35"),
     ("toy --count 1", 2, "--count has to be from 2 to 200"),
     ("toy/notes.txt", 3, "notes.txt"),
     ("toy/notes.txt --count 2", 3, "notes.txt"),
   )
 
-  with_tool(() => {
-    refused = run_command("{command} --hint")
-    expect refused.exit_code == exit_code and refused.stdout == ""
-    expect refused.stderr.contains(complaint) and files_in("toy").is_empty()
-  })
+  with_tool(() => expect_refusal("{arguments} --hint", exit_code, complaint))
 }
 
 test "two discs get no hint, since it would be their whole answer" with scenarios {
   options = each("--discs 2", "{tiny} --count 3")
   with_tool(() => {
     expect run_command("toy --seed 1 {options}").exit_code == 0
-    before = files_in("toy")
-    refused = run_command("toy --seed 2 {options} --hint")
-    expect refused.exit_code == 2 and refused.stdout == ""
-    expect refused.stderr.contains("--hint needs 3 or more discs") and files_in("toy") == before
+    expect_refusal("toy --seed 2 {options} --hint", 2, "--hint needs 3 or more discs")
   })
 }
 
