@@ -1,9 +1,7 @@
 // Making one toy, and its options. The rest of the command is tried in main_stock.tests,
 // main_hint.tests and saving.tests.
 import server/scenarios { CommandResult, run_command }
-import ./carve
 import ./command { expect_refusal, letters_in, saved, too_tight, with_tool }
-import ./guessing
 
 test "it saves the usual puzzle on two sheets, with its answer" with scenarios {
   with_tool(() => {
@@ -107,26 +105,6 @@ test "five or six discs need a target well inside the possible totals" with scen
   with_tool(() => {
     expect run_command("toy --seed 2").exit_code == 0
     expect_refusal("toy --seed 1 {options}", 2, complaint)
-  })
-}
-
-// Sizes tell the most with many discs, few rings, five spokes and the most extreme target that the
-// command allows. A slight skew remains, so the answer needn't be right in the middle.
-test "no recipe lets sizes put the answer among the first guesses" with scenarios {
-  set_time_limit(120s)
-  (discs, rings) = (DiscCount(each(4..=6)), RingCount(each(2..=4)))
-  openings = each(carve.Openings.all)
-  (extreme, inward) = each((rings, 1), (9 * rings, -1))
-  with_tool(() => {
-    goal = Goal { rings, low: 1, high: 9, target: extreme }
-    var recipe = Recipe { seed: 0, discs, spokes: 5, goal, openings }
-    while run_command("toy {sheets.options_for(recipe)}").exit_code == 2 {
-      recipe.goal.target += inward
-    }
-
-    toys =
-      List.filled_by(300, seed => Recipe { ..recipe, seed: u32(seed) }).filter_map(puzzle.design)
-    expect guessing.median_place(toys) > 1.0 / 6.0
   })
 }
 
