@@ -25,11 +25,6 @@ pub fn files_in(folder: Str) -> Map<Text, Text> {
   files
 }
 
-// Returns the letter that each caption on the answer sheet gives, from disc 2 upward.
-pub fn letters_in(answer: Str) -> Text {
-  answer.split_text(">arrow to ").list()[1..].map(rest => rest.cut('<').0).join(" ")
-}
-
 // Runs a command that has to end with this code, print nothing on standard output and leave every
 // file as it was. Returns its message.
 pub fn refusal_of(arguments: Str, exit_code: Int) -> Text {

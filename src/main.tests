@@ -1,7 +1,8 @@
 // Making one toy, and its options. The rest of the command is tried in main_stock.tests,
 // main_hint.tests and saving.tests.
 import server/scenarios { CommandResult, run_command }
-import ./command { expect_refusal, letters_in, saved, too_tight, with_tool }
+import ./command { expect_refusal, saved, too_tight, with_tool }
+import ./labels { footers_on, letters_on }
 
 test "it saves the usual puzzle on two sheets, with its answer" with scenarios {
   with_tool(() => {
@@ -51,7 +52,7 @@ test "the answer gives a letter for each upper disc's arrow" with scenarios {
   with_tool(() => {
     expect run_command("toy {options}")
       == CommandResult { stdout: "{found} on every spoke.\nSaved {sheets}, answer.svg\n" }
-    expect letters_in(saved("toy/answer.svg")) == letters
+    expect letters_on(saved("toy/answer.svg")) == letters
     expect not saved("toy/answer.svg").contains("clockwise")
   })
 }
@@ -63,8 +64,8 @@ test "the options in the footer make the same puzzle again" with scenarios {
   with_tool(() => {
     expect run_command("first {options}").exit_code == 0
     first = saved("first/discs-1.svg")
-    (_, some(footer)) = first.cut_text("Made with ") else panic("no footer")
-    expect run_command("second {footer.cut('<').0}").exit_code == 0
+    [footer] = footers_on(first) else panic("a sheet has one footer")
+    expect run_command("second {footer}").exit_code == 0
     expect saved("second/discs-1.svg") == first
   })
 }

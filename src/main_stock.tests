@@ -1,6 +1,7 @@
 // Runs with --count.
 import server/scenarios { CommandResult, run_command }
 import ./command { expect_refusal, files_in, saved, tiny, too_tight, with_tool }
+import ./labels { footers_on }
 
 test "a stock's output names its toys, the numbers passed over and its files" with scenarios {
   set_time_limit(120s)
@@ -64,9 +65,8 @@ test "without a seed a stock is new, and its key's footer makes it again" with s
       expect run_command("{folder} --count 3 --spokes 5 --high 7 --no-windows{hint}").exit_code == 0
     }
 
-    key = saved("first/answers-1.svg")
-    (_, some(footer)) = key.cut_text("Made with ") else panic("no footer")
-    expect run_command("again {footer.cut('<').0}").exit_code == 0
+    [footer] = footers_on(saved("first/answers-1.svg")) else panic("a key has one footer")
+    expect run_command("again {footer}").exit_code == 0
     expect files_in("again") == files_in("first") and files_in("other") != files_in("first")
   })
 }

@@ -2,9 +2,8 @@
 import server/scenarios {
   CommandResult, check_concurrent, read_file, remove_file, run_command, write_file,
 }
-import ./command {
-  expect_refusal, files_in, letters_in, refusal_of, saved, tiny, too_tight, with_tool,
-}
+import ./command { expect_refusal, files_in, refusal_of, saved, tiny, too_tight, with_tool }
+import ./labels { letters_on }
 
 test "a smaller puzzle leaves no sheet of the last one, and other files are kept" with scenarios {
   with_tool(() => {
@@ -118,7 +117,7 @@ test "getting one toy's answer back leaves its stock as it was" with scenarios {
         + "Saved discs-1.svg, discs-2.svg, answer.svg\n",
     }
 
-    expect letters_in(saved("day/lost/answer.svg")) == "L L L" and files_in("day") == before
+    expect letters_on(saved("day/lost/answer.svg")) == "L L L" and files_in("day") == before
 
     expect run_command("day --seed 20 --count 2") == CommandResult {
       stdout: "Puzzles 20 to 21: in each, just 1 of 1,728 settings makes 20 on every spoke.\n"

@@ -1,16 +1,15 @@
+import ./labels { footers_on, labels_after, labels_in, pieces_between, rims_on }
 import ./numbers { Goal }
 import ./samples { designed, hinted, stocked, usual }
 
 const faint_number = "font-size=\"5.5\" font-weight=\"normal\""
 const bold_number = "font-size=\"5.5\" font-weight=\"bold\""
 
-fn words_of(line: Html) -> Text { line.text().trim_suffix("</text>").split('>').list()[1] }
-
 test "the answer gives each spoke's total and each disc's color and letter" {
   made = designed(usual(7))
   page = answer_sheet(made)
   expect page.count(">= 20<") == 12
-  expect [0, 1, 2, 3].map(disc => caption(made, disc).map(line => words_of(line)).join(", ")) == [
+  expect [0, 1, 2, 3].map(disc => labels_in(Html.join(caption(made, disc)).text()).join(", ")) == [
     "Disc 1, held still",
     "Disc 2, blue, arrow to D",
     "Disc 3, pink, arrow to F",
@@ -30,14 +29,9 @@ test "a visitor's sheets don't mark the decoys" {
     and not pages.contains(faint_number)
 }
 
-// Returns what follows `start` in each label that begins with it.
-fn labels_after(start: Str, page: Html) -> List<Text> {
-  page.text().split_text("\">{start}").list()[1..].map(rest => rest.cut('<').0)
-}
-
 test "a stock's sheets name their puzzles, and short ones share" {
   pages = stock_sheets(stocked(usual(7), 3))
-  expect pages.map(page => labels_after("Puzzle ", page).join(", ")) == [
+  expect pages.map(page => labels_after("Puzzle ", page.text()).join(", ")) == [
     "7: sheet 1 of 2, 7, 7",
     "8: sheet 1 of 2, 8, 8",
     "7: sheet 2 of 2, 7, 7, 8: sheet 2 of 2, 8, 8",
@@ -45,7 +39,7 @@ test "a stock's sheets name their puzzles, and short ones share" {
     "9: sheet 2 of 2, 9, 9",
   ]
   expect pages.map(page => page.text().count("stroke-dasharray")) == [0, 0, 1, 0, 0]
-  expect labels_after("Made with ", pages[2]) == [options_for(usual(7)), options_for(usual(8))]
+  expect footers_on(pages[2].text()) == [options_for(usual(7)), options_for(usual(8))]
 }
 
 test "discs that end at 129 mm share a sheet, and those that end at 133 don't" {
@@ -55,36 +49,40 @@ test "discs that end at 129 mm share a sheet, and those that end at 133 don't" {
   expect stock_sheets(stocked(recipe, 2)).size == pages
 }
 
-// Returns the words between a page's directions and its footer.
+// Returns the words between a key's directions and its footer.
 fn table_on(page: Html) -> Text {
-  labels = page.text().split_text("<text ").list()[4..].map(rest => rest.cut_text("</").0)
-  labels[..labels.size - 1].map(each_one => each_one.split('>').list()[1]).join(" ")
+  words = labels_in(page.text())
+  last_direction =
+    words.find_where(line => line.starts_with(how_to_uncover)) else panic("no directions")
+  footer = words.find_where(line => line.starts_with("Made with ")) else panic("no footer")
+  words[last_direction + 1..footer].join(" ")
 }
+
+const usual_headings = "Puzzle Disc 2 blue Disc 3 pink Disc 4 green"
 
 test "the key heads its columns, and has a row for each toy" {
   [page] = key_sheets(stocked(usual(7), 3)) else panic("it takes one page")
-  expect table_on(page) == "Puzzle Disc 2 blue Disc 3 pink Disc 4 green 7 D F M 8 L L L 9 K F B"
-  expect labels_after("Made with ", page) == ["{options_for(usual(7))} --count 3"]
+  expect table_on(page) == "{usual_headings} 7 D F M 8 L L L 9 K F B"
+  expect footers_on(page.text()) == ["{options_for(usual(7))} --count 3"]
+}
+
+// Counts the rows for usual toys, each of which has a puzzle's number and three letters.
+fn rows_on(page: Html) -> Int {
+  words = table_on(page)
+  rows = words.strip_prefix(usual_headings) else panic("every page heads its columns")
+  rows.words().count() / 4
 }
 
 test "the key has 40 toys to a page" {
   (count, rows) = each((40, "40"), (41, "40 1"))
   pages = key_sheets(stocked(usual(1), stock.ToyCount(count)))
-  expect pages.map(page => "{(table_on(page).words().count() - 10) / 4}").join(" ") == rows
+  expect pages.map(page => "{rows_on(page)}").join(" ") == rows
 }
 
 test "a print job has its own copy of each sheet, in order" {
   pages = stock_sheets(stocked(usual(7), 3))
-  copies = svg.print_job("Toys", pages).split_text("<div>").list()[1..]
-  expect copies.map(rest => Text(rest.cut_text("</div>").0)) == pages.map(page => page.xml())
-}
-
-// Returns the words on each base's rim, which are printed a letter at a time, with no spaces.
-fn rims_on(page: Str) -> List<Text> {
-  page.split_text("monospace").list()[1..].map(rest => {
-    letters = rest.cut_text("\n</g>").0.split_text("</text>").list()
-    letters[..letters.size - 1].map(letter => letter.last_bytes(1)).join("")
-  })
+  job = svg.print_job("Toys", pages)
+  expect pieces_between(job, "<div>", "</div>") == pages.map(page => page.xml())
 }
 
 const plain_rim = "TURNTHENUMBERRINGSMAKEEVERYSPOKEADDUPTO20"
@@ -106,7 +104,6 @@ test "each toy in a stock has its own hint, and the key's rows are the same" {
 
 test "every footer of a stock with hints says so" {
   chosen = stocked(hinted(usual(7)), 3)
-  footers =
-    (stock_sheets(chosen) + key_sheets(chosen)).flat_map(page => labels_after("Made with ", page))
+  footers = (stock_sheets(chosen) + key_sheets(chosen)).flat_map(page => footers_on(page.text()))
   expect footers.size == 7 and footers.all(footer => footer.words().has("--hint"))
 }
