@@ -57,6 +57,15 @@ test "the answer gives a letter for each upper disc's arrow" with scenarios {
   })
 }
 
+test "a default target that would fall between two totals is the lower one" with scenarios {
+  with_tool(() => {
+    expect run_command("toy --seed 2 --discs 3 --rings 3 --spokes 9 --high 8") == CommandResult {
+      stdout: "Puzzle 2: just 1 of 81 settings makes 13 on every spoke.\n"
+        + "Saved discs-1.svg, answer.svg\n",
+    }
+  })
+}
+
 test "the options in the footer make the same puzzle again" with scenarios {
   options =
     each("", "--hint", "--discs 3 --rings 2 --spokes 7 --low 5 --high 30 --target 40 --no-windows")

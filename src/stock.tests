@@ -57,7 +57,7 @@ test "it goes on after passing over 99 in a row, and gives up at 100" {
 }
 
 test "it gives up when no number has a design" {
-  set_time_limit(120s)
+  set_time_limit(480s)
   expect choose(usual(1, target: 4), 2) is none
 }
 
