@@ -4,32 +4,14 @@ the discs and tries every setting. Then compares the one that works with the ans
 follows its directions on the pinned toy."""
 import glob
 import itertools
-import os
 import random
 import re
 import string
-import subprocess
-from typing import NamedTuple
+from dataclasses import replace
 
 import picture
 from picture import UP, Circle, Dashes, Label, Path, brightness, degrees_of, is_black, winding
-
-
-class Recipe(NamedTuple):
-    seed: int
-    discs: int
-    rings: int
-    spokes: int
-    low: int
-    high: int
-    target: int
-    has_windows: bool = True
-    has_hint: bool = False
-
-    def options(self):
-        values = [f"--{name} {value}" for name, value in zip(self._fields[:-2], self)]
-        flags = ["--no-windows"] * (not self.has_windows) + ["--hint"] * self.has_hint
-        return " ".join(values + flags)
+from program import LAST_SEED, Recipe, run
 
 
 def spokes_turned(degrees, spokes):
@@ -399,7 +381,7 @@ def follow_directions(captions, printed, start, spokes):
 def check_sheets(sheets, name, recipe):
     """Checks all that a visitor is given. Returns the discs as they're printed, the numbers on each
     once it's cut out, and the rings' radii."""
-    _, count, rings, spokes, low, high, *_ = recipe
+    spokes = recipe.spokes
     for number, sheet in enumerate(sheets, 1):
         check_layout(sheet, sheet.discs, sheet.all(Label), gap=3.9, words_margin=9.9)
         check_directions(sheet, f"{name}: sheet {number} of {len(sheets)}", recipe)
@@ -409,8 +391,8 @@ def check_sheets(sheets, name, recipe):
     base = printed[0]
     radii = sorted({distance(label) for label in number_labels(base)})
     discs = [cut_out(disc, base, radii, spokes) for disc in printed]
-    assert (len(discs), len(discs[0])) == (count, rings * spokes)
-    assert all(low <= number <= high for disc in discs for number in disc.values())
+    assert (len(discs), len(discs[0])) == (recipe.discs, recipe.rings * spokes)
+    assert all(recipe.low <= number <= recipe.high for disc in discs for number in disc.values())
 
     hub_radius = radii[0] - (radii[1] - radii[0]) / 2
     for number, disc in enumerate(printed, 1):
@@ -454,8 +436,7 @@ def check_captions_solve(captions, printed, discs, recipe):
 
 
 def check(recipe, tries_every_setting=True):
-    print(recipe.options(), flush=True)
-    subprocess.run([os.environ["PROGRAM"], "toy", *recipe.options().split()], check=True)
+    run("toy", recipe.options())
     count, spokes, target = recipe.discs, recipe.spokes, recipe.target
 
     sheets = [picture.read(name) for name in sorted(glob.glob("toy/discs-*.svg"))]
@@ -477,29 +458,36 @@ def check(recipe, tries_every_setting=True):
 
 if __name__ == "__main__":
     for seed in range(5):
-        check(Recipe(seed, 4, 4, 12, 1, 9, 20))
-        check(Recipe(seed, 2, 2, 4, 1, 3, 4))
-        check(Recipe(seed, 3, 3, 7, 1, 9, 12, has_windows=False))
-        check(Recipe(seed, 4, 3, 6, 0, 1, 1))  # Most designs for this have several answers.
-        check(Recipe(seed, 3, 6, 24, 0, 99, 400))
-        check(Recipe(seed, 6, 5, 5, 1, 20, 42))
+        check(Recipe(seed=seed, target=20))
+        check(Recipe(seed=seed, discs=2, rings=2, spokes=4, high=3, target=4))
+        check(Recipe(seed=seed, discs=3, rings=3, spokes=7, target=12, has_windows=False))
+        check(Recipe(seed=seed, discs=3, rings=6, spokes=24, low=0, high=99, target=400))
+        check(Recipe(seed=seed, discs=6, rings=5, spokes=5, high=20, target=42))
+
+        # Most designs for this have several answers.
+        check(Recipe(seed=seed, rings=3, spokes=6, low=0, high=1, target=1))
 
     # Upside down, these targets would read as 6 and 66.
-    check(Recipe(1, 4, 3, 12, 1, 5, 9))
-    check(Recipe(1, 3, 2, 5, 0, 99, 99))
+    check(Recipe(seed=1, rings=3, high=5, target=9))
+    check(Recipe(seed=1, discs=3, rings=2, spokes=5, low=0, high=99, target=99))
 
-    # The shortest rim with the longest rule, the most letters on a short one, and the longest.
+    # The shortest rim with the longest rule.
+    short_rim = Recipe(seed=3, discs=6, rings=2, spokes=4, low=0, high=99, target=100)
+    check(replace(short_rim, has_hint=True))
     for seed in range(3):
-        check(Recipe(seed, 4, 4, 12, 1, 9, 20, has_hint=True))
-        check(Recipe(seed, 3, 2, 4, 0, 99, 100, has_windows=False, has_hint=True))
-    check(Recipe(3, 6, 2, 4, 0, 99, 100, has_hint=True))
-    check(Recipe(14, 4, 2, 24, 1, 20, 21, has_hint=True), tries_every_setting=False)
-    check(Recipe(2**32 - 1, 6, 6, 24, 10, 99, 360, False, True), tries_every_setting=False)
+        check(replace(short_rim, seed=seed, discs=3, has_windows=False, has_hint=True))
+        check(Recipe(seed=seed, target=20, has_hint=True))
+
+    # The most letters on a short rim, and then the longest rim.
+    crowded = Recipe(seed=14, rings=2, spokes=24, high=20, target=21)
+    check(replace(crowded, has_hint=True), tries_every_setting=False)
+    largest = Recipe(seed=LAST_SEED, discs=6, rings=6, spokes=24, low=10, high=99, target=360)
+    check(replace(largest, has_windows=False, has_hint=True), tries_every_setting=False)
 
     # Sizes change the layout, so try each count of discs with each of rings, and each of spokes.
     # Only the program itself is fast enough to try every setting of the larger ones.
     sizes = zip(itertools.product(range(2, 7), repeat=2), itertools.cycle(range(4, 25)))
-    for (count, rings), spokes in [*sizes, ((6, 6), 24)]:
-        has_windows = spokes % 3 != 1
-        recipe = Recipe(2**32 - 1, count, rings, spokes, 0, 99, 60 * rings, has_windows)
-        check(recipe, tries_every_setting=spokes ** (count - 1) < 5000)
+    for (discs, rings), spokes in [*sizes, ((6, 6), 24)]:
+        size = {"discs": discs, "rings": rings, "spokes": spokes, "has_windows": spokes % 3 != 1}
+        recipe = Recipe(seed=LAST_SEED, **size, low=0, high=99, target=60 * rings)
+        check(recipe, tries_every_setting=spokes ** (discs - 1) < 5000)

@@ -4,16 +4,16 @@ apart, checks each toy as if it were made alone, and solves it from its row of t
 stock should hold is worked out from the rules, by making one toy at a time."""
 import glob
 import itertools
-import os
 import re
-import subprocess
+from dataclasses import replace
 from pathlib import Path as File
 from typing import NamedTuple
 
 import picture
-from cut_and_turn import Recipe, caption_of, check_captions_solve, check_sheets
+from cut_and_turn import caption_of, check_captions_solve, check_sheets
 from cut_and_turn import is_inside_margin, radius_on_page, read_down
 from picture import Dashes, Drawing, Label, Path, brightness, is_black, winding
+from program import LAST_SEED, GaveUp, Recipe, run
 
 MIDDLE = 279 / 2
 
@@ -24,11 +24,6 @@ class Toy(NamedTuple):
     letters: list
 
 
-def run(folder, options):
-    command = [os.environ["PROGRAM"], folder, *options.split()]
-    return subprocess.run(command, capture_output=True).returncode
-
-
 def read_all(pattern):
     return [picture.read(name) for name in sorted(glob.glob(pattern))]
 
@@ -36,11 +31,11 @@ def read_all(pattern):
 def toys_made_alone(recipe, count):
     toys = []
     for tried in itertools.count(recipe.seed):
-        alone = recipe._replace(seed=tried % 2**32)
-        exit_code = run("alone", alone.options())
-        if exit_code == 1:
+        alone = replace(recipe, seed=tried % (LAST_SEED + 1))
+        try:
+            run("alone", alone.options())
+        except GaveUp:
             continue
-        assert exit_code == 0
         answer = picture.read("alone/answer.svg")
         letters = [caption_of(answer, number)[1][-1] for number in range(2, recipe.discs + 1)]
         if letters not in [toy.letters for toy in toys]:
@@ -143,8 +138,7 @@ def check_print_job():
 
 def check(recipe, count):
     options = f"{recipe.options()} --count {count}"
-    print(options, flush=True)
-    assert run("stock", options) == 0
+    run("stock", options)
     toys = toys_made_alone(recipe, count)
 
     handed_out = {toy.recipe.seed: [] for toy in toys}
@@ -168,18 +162,31 @@ def check(recipe, count):
     check_print_job()
 
 
-check(Recipe(7, 4, 4, 12, 1, 9, 20), 5)
-check(Recipe(2**32 - 1, 2, 2, 4, 1, 9, 10), 3)  # A whole toy fits on half a sheet.
-check(Recipe(1, 3, 3, 6, 1, 9, 15, has_windows=False), 25)  # No sheet is short.
-check(Recipe(1, 6, 2, 5, 1, 4, 5, has_windows=False), 3)  # Most numbers have no design.
-check(Recipe(1, 2, 2, 18, 1, 9, 10), 2)  # These discs end at 129 mm, and the next at 131.
-check(Recipe(1, 3, 6, 16, 1, 9, 30), 2)
-check(Recipe(1, 6, 6, 22, 0, 99, 297), 3)  # Each toy has five sheets, and a short one last.
+usual = Recipe(seed=7, target=20)
+check(usual, count=5)
+
+# A whole toy fits on half a sheet.
+check(Recipe(seed=LAST_SEED, discs=2, rings=2, spokes=4, target=10), count=3)
+
+# No sheet is short.
+easy = Recipe(seed=1, discs=3, rings=3, spokes=6, target=15, has_windows=False)
+check(easy, count=25)
+
+# Most numbers have no design.
+check(Recipe(seed=1, discs=6, rings=2, spokes=5, high=4, target=5, has_windows=False), count=3)
+
+# These discs end at 129 mm, and the next at 131.
+check(Recipe(seed=1, discs=2, rings=2, spokes=18, target=10), count=2)
+check(Recipe(seed=1, discs=3, rings=6, spokes=16, target=30), count=2)
+
+# Each toy has five sheets, and a short one last.
+check(Recipe(seed=1, discs=6, rings=6, spokes=22, low=0, high=99, target=297), count=3)
 
 # Each toy has its own hint: where sheets are shared, and where numbers are passed over.
-check(Recipe(7, 4, 4, 12, 1, 9, 20, has_hint=True), 3)
-check(Recipe(1, 3, 2, 4, 1, 9, 10, has_hint=True), 9)
-check(Recipe(1, 3, 3, 6, 1, 9, 15, has_windows=False, has_hint=True), 12)
+check(replace(usual, has_hint=True), count=3)
+check(Recipe(seed=1, discs=3, rings=2, spokes=4, target=10, has_hint=True), count=9)
+check(replace(easy, has_hint=True), count=12)
 
 # The key has two pages, with the most columns and the longest numbers.
-check(Recipe(2**32 - 40, 6, 2, 6, 10, 99, 109, has_windows=False), 41)
+widest = Recipe(seed=LAST_SEED - 39, discs=6, rings=2, spokes=6, low=10, high=99, target=109)
+check(replace(widest, has_windows=False), count=41)

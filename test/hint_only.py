@@ -1,25 +1,23 @@
 #!/usr/bin/env python3
 """Makes the same toys with and without --hint. Once the hints are rubbed out, the two runs have to
 match byte for byte, so --hint changes no cut, number, answer or row of the key."""
-import os
 import re
-import subprocess
 from pathlib import Path
+
+from program import run
 
 # The rim's words are printed a letter at a time, each on a line of its own.
 LETTERS = [*map(re.escape, "HINT:BLUEDISC(2NDLOWEST),ARROWTO"), "[A-Z]"]
 HINT = "".join(f"<g [^\n]*>{letter}</text></g>\n" for letter in LETTERS)
 
 
-def run(folder, options):
-    output = subprocess.check_output([os.environ["PROGRAM"], folder, *options.split()], text=True)
-    return output.splitlines(), {file.name: file.read_text() for file in Path(folder).iterdir()}
+def files_in(folder):
+    return {file.name: file.read_text() for file in Path(folder).iterdir()}
 
 
 def check(options):
-    print(options, flush=True)
-    plain_lines, plain = run("plain", options)
-    lines, hinted = run("hinted", f"{options} --hint")
+    plain_lines, lines = run("plain", options), run("hinted", f"{options} --hint")
+    plain, hinted = files_in("plain"), files_in("hinted")
     assert lines[:-2] + lines[-1:] == plain_lines and hinted.keys() == plain.keys()
 
     for name, text in hinted.items():

@@ -11,6 +11,8 @@ import time
 import zlib
 from pathlib import Path
 
+from program import run
+
 PAPERS = {"A4": (210, 297), "Letter": (215.9, 279.4)}
 MM_PER_POINT = 25.4 / 72
 FILL = r"(\S+) (\S+) (\S+) rg\n"
@@ -125,20 +127,17 @@ def check_alone(browser, file, job_scales):
         assert -0.5 < left < width - 209.5 and 278.5 < top < height + 0.5, (file, left, top)
 
 
-program = shutil.which("chromium")
-if program is None:
+chromium = shutil.which("chromium")
+if chromium is None:
     Path(os.environ["SKIP_FILE"]).write_text("Chromium isn't installed")
     sys.exit()
 
-for run in [
-    "made/stock --seed 1 --count 41",
-    "made/usual --seed 7",
-    "made/smallest --seed 1 --discs 2 --rings 2 --spokes 4",
-    "made/largest --seed 1 --discs 6 --rings 6 --spokes 24 --low 0 --high 99 --hint",
-]:
-    subprocess.run([os.environ["PROGRAM"], *run.split()], check=True)
+run("made/stock", "--seed 1 --count 41")
+run("made/usual", "--seed 7")
+run("made/smallest", "--seed 1 --discs 2 --rings 2 --spokes 4")
+run("made/largest", "--seed 1 --discs 6 --rings 6 --spokes 24 --low 0 --high 99 --hint")
 
-browser = Browser(program)
+browser = Browser(chromium)
 try:
     job_scales = check_job(browser, Path("made/stock"))
     for file in sorted(Path("made").glob("*/*.svg")):
