@@ -11,7 +11,8 @@ from typing import NamedTuple
 
 import picture
 from cut_and_turn import caption_of, check_captions_solve, check_sheets
-from cut_and_turn import is_inside_margin, radius_on_page, read_down
+from page_layout import is_inside_margin, read_down
+from paper_disc import radius_on_page
 from picture import Dashes, Drawing, Label, Path, brightness, is_black, winding
 from program import LAST_SEED, GaveUp, Recipe, run
 
