@@ -10,11 +10,13 @@ from pathlib import Path as File
 from typing import NamedTuple
 
 import picture
-from cut_and_turn import caption_of, check_captions_solve, check_sheets
+from answer_sheet import caption_of
 from page_layout import is_inside_margin, read_down
 from paper_disc import radius_on_page
 from picture import Dashes, Drawing, Label, Path, brightness, is_black, winding
+from pinned_toy import check_captions_solve
 from program import LAST_SEED, GaveUp, Recipe, run
+from visitor_sheets import check_sheets
 
 MIDDLE = 279 / 2
 
