@@ -1,8 +1,9 @@
 // Draws one disc at full size, around the origin.
 import markup
 import ./grid { SpokeCount, spoke_letter, step }
+import ./hint { hint_words }
 import ./outline { Corner }
-import ./puzzle { Recipe, hinted_disc }
+import ./puzzle { Recipe }
 import ./shape { Shape }
 import ./svg { decimal, label, polar, turned }
 import ./toy { Cell, Number, Toy }
@@ -136,12 +137,6 @@ fn spoke_letters(stack: Toy) -> List<Html> {
     if letter is 'M' | 'W' | 'N' | 'Z' { parts.push(underline(y, size, :guide)) }
     turned(spoke_angle(spoke, stack.spokes), parts)
   })
-}
-
-// The disc's place is given too, for a toy that's printed in gray. Its hub is covered once it's
-// pinned.
-pub fn hint_words(letter: Char) -> Text {
-  "Hint: {color(hinted_disc).name} disc (2nd lowest), arrow to {letter}"
 }
 
 fn rim_words(stack: Toy, recipe: Recipe, hint: Char?) -> Html {

@@ -1,5 +1,6 @@
 // Draws the table on one page of a stock's key.
 import markup
+import ./arrows { letters_of }
 import ./drawing
 import ./puzzle { DiscCount, Puzzle }
 import ./svg { decimal, label }
@@ -44,7 +45,7 @@ fn row(made: Puzzle, index: Int) -> List<Html> {
   }
 
   cells.push(in_column(0, discs, [label("{made.recipe.seed}", y, 3.8)]))
-  for at, letter in made.letters() {
+  for at, letter in letters_of(made) {
     cells.push(in_column(at + 1, discs, [label("{letter}", y, 3.8, :bold)]))
   }
 

@@ -3,8 +3,8 @@ import cli
 import io
 import markup
 import system
-import ./drawing
 import ./grid { RingCount, SpokeCount }
+import ./hint { hint_of, hint_words }
 import ./numbers { Goal }
 import ./puzzle { DiscCount, Puzzle, Recipe }
 import ./saving { File }
@@ -76,7 +76,7 @@ fn count_of(written: Str, recipe: Recipe) -> ToyCount {
 
 fn files_of_puzzle(made: Puzzle) -> List<File> {
   var files = List<File>()
-  for index, contents in sheets.disc_sheets(made.toy, made.recipe, made.hint()) {
+  for index, contents in sheets.disc_sheets(made.toy, made.recipe, hint_of(made)) {
     files.push(File { name: saving.disc_sheet_name(index), contents })
   }
 
@@ -129,7 +129,7 @@ fn make_puzzle(recipe: Recipe, folder: Path) -> u8 {
   }
 
   Console.print("Puzzle {recipe.seed}: {what_was_checked(recipe)}")
-  if made.hint() is some(letter) { Console.print(drawing.hint_words(letter)) }
+  if hint_of(made) is some(letter) { Console.print(hint_words(letter)) }
   Console.print("Saved {files.map(file => file.name).join(", ")}")
   0
 }

@@ -1,7 +1,7 @@
 // Designs toys at random until one has a single answer.
 import random { Rng }
 import ./carve { Openings }
-import ./grid { SpokeCount, max_rings, max_spokes, spoke_letter, step }
+import ./grid { SpokeCount, max_rings, max_spokes }
 import ./numbers { Goal, could_be_real }
 import ./search { has_only_answer }
 import ./shape { Reach, Shape }
@@ -93,79 +93,6 @@ pub fn Puzzle.decoys(self) -> List<Cell> {
   claim every cell: Cell { result.has(cell) == is_hidden(@toy, @answer, cell) }
 
   @toy.printed_cells().filter(cell => @toy.hides(@answer, cell))
-}
-
-// Returns the spoke of the base that an upper disc's arrow points to in the answer.
-pub fn Puzzle.arrow_target(self, disc: Int) -> Int {
-  require 1 <= disc < @toy.discs.size
-  claim never panics
-
-  step(@toy.discs[disc].shape.arrow_spoke(), @answer[disc], @toy.spokes)
-}
-
-// Returns the answer as the stall would say it: each arrow's letter, from disc 2 upward.
-pub fn Puzzle.letters(self) -> List<Char> {
-  claim result.size == @toy.discs.size - 1
-  claim every at, letter in result { letter == spoke_letter(@arrow_target(at + 1)) }
-
-  List.filled_by(@toy.discs.size - 1, at => spoke_letter(@arrow_target(at + 1)))
-}
-
-// A hint is about the disc that lies on the base.
-pub const hinted_disc = 1
-
-// Returns the one letter of the answer that a visitor is told, if the recipe asks for a hint.
-pub fn Puzzle.hint(self) -> Char? {
-  claim (result is not none) == @recipe.has_hint
-
-  if @recipe.has_hint { spoke_letter(@arrow_target(hinted_disc)) } else { none }
-}
-
-// However the base is held, the toy is solved just when every arrow points to its letter.
-pub proof fn arrows_lead_to_answer(made: Puzzle, setting: [Int]) {
-  require is_setting(made.toy, setting)
-  claim toy.solves(made.toy, setting, made.recipe.goal.target) == every disc in 1..setting.size {
-    step(made.toy.discs[disc].shape.arrow_spoke(), setting[disc], made.toy.spokes)
-      == step(made.arrow_target(disc), setting[0], made.toy.spokes)
-  }
-}
-
-// Returns the letter on the base's rim that an upper disc's arrow points to.
-pub spec fn letter_shown(made: Puzzle, setting: [Int], disc: Int) -> Char {
-  on_table = step(made.toy.discs[disc].shape.arrow_spoke(), setting[disc], made.toy.spokes)
-  spoke_letter(step(on_table, -setting[0], made.toy.spokes))
-}
-
-// Whether disc 2's arrow points to the letter that the hint gives.
-spec fn follows_hint(made: Puzzle, setting: [Int]) -> Bool {
-  is_setting(made.toy, setting) and made.hint() == letter_shown(made, setting, 1)
-}
-
-// With the base and disc 2 held as the hint says, the discs above can be turned to solve the toy.
-pub proof fn hint_is_true(made: Puzzle, held: [Int]) {
-  require follows_hint(made, held)
-  claim any setting: List<Int> {
-    toy.solves(made.toy, setting, made.recipe.goal.target)
-      and setting[0] == held[0]
-      and setting[1] == held[1]
-  }
-
-  spec finished = made.answer.map(turn => (turn + held[0]).floor_mod(made.toy.spokes))
-  prove toy.is_turned(made.toy, made.answer, finished, held[0])
-  prove finished[0] == held[0] and finished[1] == held[1]
-}
-
-// A hint is never the whole answer: a visitor can follow it and still not have solved the toy.
-pub proof fn hint_leaves_a_puzzle(made: Puzzle) {
-  require made.hint() is not none
-  claim any setting: List<Int> {
-    follows_hint(made, setting) and not toy.solves(made.toy, setting, made.recipe.goal.target)
-  }
-
-  spec only_hint =
-    range_list(0, made.answer.size).map(disc => if disc == 1 { made.answer[1] } else { 0 })
-  prove follows_hint(made, only_hint)
-  prove only_hint[2] != made.answer[2]
 }
 
 // Some recipes seldom or never have a puzzle, such as six discs with two rings and few spokes.

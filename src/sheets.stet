@@ -1,8 +1,9 @@
 // The pages to print.
 import markup
+import ./arrows { letters_of }
 import ./collate { Extent, Part }
 import ./drawing
-import ./grid { spoke_letter }
+import ./hint { hint_of }
 import ./key
 import ./layout { Place, Radius }
 import ./puzzle { Puzzle, Recipe }
@@ -91,7 +92,7 @@ pub fn disc_sheets(stack: Toy, recipe: Recipe, hint: Char?) -> List<Text> {
 
 fn part_of_stock(chosen: Stock, part: Part) -> Contents {
   made = chosen.toys[part.toy]
-  discs_to_cut("Puzzle {made.recipe.seed}", made.toy, made.recipe, made.hint(), part.sheet)
+  discs_to_cut("Puzzle {made.recipe.seed}", made.toy, made.recipe, hint_of(made), part.sheet)
 }
 
 // Returns the visitors' sheets, in the order that they're printed.
@@ -109,7 +110,7 @@ fn solved_toy(made: Puzzle) -> Html {
   var discs = List<Html>(), totals = List<Html>()
   for index, turn in made.answer {
     angle = drawing.spoke_angle(turn, stack.spokes)
-    discs.push(svg.turned(angle, [drawing.disc(stack, made.recipe, made.hint(), index)]))
+    discs.push(svg.turned(angle, [drawing.disc(stack, made.recipe, hint_of(made), index)]))
   }
 
   // The totals stay upright, since a 9 that was turned with its spoke could read as a 6.
@@ -130,7 +131,7 @@ fn caption(made: Puzzle, disc: Int) -> List<Html> {
   lines: List<Text> = if disc == 0 {
     ["held still"]
   } else {
-    [drawing.color(disc).name, "arrow to {spoke_letter(made.arrow_target(disc))}"]
+    [drawing.color(disc).name, "arrow to {letters_of(made)[disc - 1]}"]
   }
 
   var labels: List<Html> = [label("Disc {disc + 1}", 32.0, 3.4, :bold)]
@@ -148,7 +149,7 @@ fn discs_taken_apart(made: Puzzle) -> List<Html> {
 
   var row = List<Html>(), left = -(scale * radii.sum() + gaps / 2.0)
   for index, turn in made.answer {
-    picture = drawing.disc(stack, made.recipe, made.hint(), index, faded: made.decoys())
+    picture = drawing.disc(stack, made.recipe, hint_of(made), index, faded: made.decoys())
     middle = (left + scale * radii[index]).round().to_int() else panic("it's on the page")
     small = svg.moved(0, 0, [svg.turned(drawing.spoke_angle(turn, stack.spokes), [picture])], scale)
     row.push(svg.moved(middle, 222, [small] + caption(made, index)))

@@ -1,6 +1,7 @@
 import ./labels { footers_on, labels_after, labels_in, pieces_between, rims_on }
 import ./numbers { Goal }
 import ./samples { designed, hinted, stocked, usual }
+import ./grid
 
 const faint_number = "font-size=\"5.5\" font-weight=\"normal\""
 const bold_number = "font-size=\"5.5\" font-weight=\"bold\""
@@ -24,7 +25,7 @@ test "the answer fades all but one number for each place" {
 
 test "a visitor's sheets don't mark the decoys" {
   made = designed(usual(3))
-  pages = disc_sheets(made.toy, made.recipe, made.hint()).join("")
+  pages = disc_sheets(made.toy, made.recipe, hint_of(made)).join("")
   expect pages.count(bold_number) == 4 * 12 + made.decoys().size
     and not pages.contains(faint_number)
 }
@@ -91,7 +92,7 @@ const hint_to = "HINT:BLUEDISC(2NDLOWEST),ARROWTO"
 test "the rim has a hint only if it's asked for, and the answer's pictures agree" {
   (recipe, rim) = each((usual(7), "{plain_rim}"), (hinted(usual(7)), "{plain_rim}{hint_to}D"))
   made = designed(recipe)
-  expect rims_on(disc_sheets(made.toy, made.recipe, made.hint()).join("")) == [rim]
+  expect rims_on(disc_sheets(made.toy, made.recipe, hint_of(made)).join("")) == [rim]
   expect rims_on(answer_sheet(made)) == [rim, rim]
 }
 

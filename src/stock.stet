@@ -1,6 +1,7 @@
 // Chooses a day's toys, so that no two have the same answer.
+import ./arrows { arrow_target, arrows_lead_to_answer, letter_shown, letters_of }
 import ./grid { spoke_letter }
-import ./puzzle { Puzzle, Recipe, letter_shown }
+import ./puzzle { Puzzle, Recipe }
 import ./toy { is_setting, solves }
 
 pub const max_toys = 200
@@ -19,7 +20,7 @@ pub type Stock {
   claim every made in @toys { made.recipe == Recipe { ..@recipe, seed: made.recipe.seed } }
   claim every made in @toys { puzzle.design(made.recipe) == made }
   claim every at, made in @toys {
-    every earlier in 0..at { @toys[earlier].letters() != made.letters() }
+    every earlier in 0..at { letters_of(@toys[earlier]) != letters_of(made) }
   }
 
 // Pointing a toy's arrows to the letters that were overheard solves it just if they were its own.
@@ -27,17 +28,17 @@ pub proof fn letters_solve_one_toy(chosen: Stock, heard: Int, held: Int, setting
   require 0 <= heard < chosen.toys.size, 0 <= held < chosen.toys.size
   require is_setting(chosen.toys[held].toy, setting)
   require every disc in 1..setting.size {
-    letter_shown(chosen.toys[held], setting, disc) == chosen.toys[heard].letters()[disc - 1]
+    letter_shown(chosen.toys[held], setting, disc) == letters_of(chosen.toys[heard])[disc - 1]
   }
 
   claim solves(chosen.toys[held].toy, setting, chosen.recipe.goal.target) == (held == heard)
 
-  spec (made, letters) = (chosen.toys[held], chosen.toys[heard].letters())
-  puzzle.arrows_lead_to_answer(made, setting)
-  prove letters.size == made.letters().size
+  spec (made, letters) = (chosen.toys[held], letters_of(chosen.toys[heard]))
+  arrows_lead_to_answer(made, setting)
+  prove letters.size == letters_of(made).size
   if solves(made.toy, setting, chosen.recipe.goal.target) {
-    prove every at in 0..letters.size { made.letters()[at] == letters[at] } by {
-      prove letter_shown(made, setting, at + 1) == spoke_letter(made.arrow_target(at + 1))
+    prove every at in 0..letters.size { letters_of(made)[at] == letters[at] } by {
+      prove letter_shown(made, setting, at + 1) == spoke_letter(arrow_target(made, at + 1))
     }
   }
 }
@@ -67,6 +68,6 @@ pub fn choose(recipe: Recipe, count: ToyCount) -> Stock? {
 }
 
 fn has_new_letters(made: Puzzle, earlier: [Puzzle]) -> Bool {
-  letters = made.letters()
-  earlier.all(other => other.letters() != letters)
+  letters = letters_of(made)
+  earlier.all(other => letters_of(other) != letters)
 }

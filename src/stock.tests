@@ -21,7 +21,7 @@ fn numbers_of(chosen: Stock) -> List<u32> { chosen.toys.map(made => made.recipe.
 test "each toy is the one that its number gives alone" {
   chosen = stocked(usual(7), 3)
   expect chosen.toys == [designed(usual(7)), designed(usual(8)), designed(usual(9))]
-  expect chosen.toys.map(made => made.letters())
+  expect chosen.toys.map(made => letters_of(made))
     == [['D', 'F', 'M'], ['L', 'L', 'L'], ['K', 'F', 'B']]
   expect chosen.passed_over.is_empty()
 }
@@ -78,7 +78,7 @@ test "a toy's letters solve it, and no other toy in a full stock" {
   chosen = stocked(recipe, most_toys(recipe))
   for heard, spoken in chosen.toys {
     for held, made in chosen.toys {
-      expect made.toy.is_solved(set_to(made, spoken.letters()), 10) == (held == heard)
+      expect made.toy.is_solved(set_to(made, letters_of(spoken)), 10) == (held == heard)
     }
   }
 }
