@@ -22,7 +22,8 @@ fn Draft.is_supported(self, ring: Int, spoke: Int) -> Bool {
 }
 
 // Whether this cell is paper with no support, either its own or a neighbor's. That rules out loose
-// pieces, and also long arms that would snag and tear as the disc turns.
+// pieces, and arms that overhang a gap by more than one cell. An arm can still be long: with four
+// spokes, one cell is a quarter of the way around its ring.
 fn Draft.dangles(self, ring: Int, spoke: Int) -> Bool {
   require 0 <= ring, 0 <= spoke < @spokes
 
