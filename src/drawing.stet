@@ -1,6 +1,7 @@
 // Draws one disc at full size, around the origin.
 import markup
 import ./grid { SpokeCount, spoke_letter, step }
+import ./handout { Handout }
 import ./hint { hint_words }
 import ./outline { Corner }
 import ./puzzle { Recipe }
@@ -139,11 +140,11 @@ fn spoke_letters(stack: Toy) -> List<Html> {
   })
 }
 
-fn rim_words(stack: Toy, recipe: Recipe, hint: Char?) -> Html {
-  middle = F64(radius(stack, 0)) - 1.6
+fn rim_words(handout: Handout) -> Html {
+  middle = F64(radius(handout.toy, 0)) - 1.6
   var letters = curved_label("TURN THE NUMBER RINGS", middle, 0.0)
-    + curved_label("MAKE EVERY SPOKE ADD UP TO {recipe.goal.target}", middle, 180.0)
-  if hint is some(letter) {
+    + curved_label("MAKE EVERY SPOKE ADD UP TO {handout.recipe.goal.target}", middle, 180.0)
+  if handout.hint is some(letter) {
     letters.extend(curved_label(hint_words(letter).upper_ascii(), middle, 90.0))
   }
 
@@ -175,7 +176,8 @@ fn hub(disc: Int, recipe: Recipe) -> List<Html> {
 }
 
 // The hint goes on the base alone. The cells in `faded` are drawn faintly.
-pub fn disc(stack: Toy, recipe: Recipe, hint: Char?, index: Int, faded: [Cell] = []) -> Html {
+pub fn disc(handout: Handout, index: Int, faded: [Cell] = []) -> Html {
+  stack = handout.toy
   cut_out = stack.discs[index].shape
   var numbers = List<Html>()
   for (ring, spoke) in cut_out.paper_cells() {
@@ -184,9 +186,9 @@ pub fn disc(stack: Toy, recipe: Recipe, hint: Char?, index: Int, faded: [Cell] =
     numbers.push(number_label(stack.number(cell), cell, stack.spokes, style))
   }
 
-  var lettering = hub(index, recipe)
+  var lettering = hub(index, handout.recipe)
   if index == 0 {
-    lettering.extend(spoke_letters(stack) + [rim_words(stack, recipe, hint)])
+    lettering.extend(spoke_letters(stack) + [rim_words(handout)])
   } else {
     lettering.push(arrow(cut_out))
   }

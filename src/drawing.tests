@@ -1,4 +1,3 @@
-import ./hint { hint_of }
 import ./samples { designed, disc_of, toy_of, usual }
 
 test "a notch is cut down to the hub, between the spokes" {
@@ -18,7 +17,7 @@ test "6 and 9 are underlined, and 8 isn't" {
 
 test "a disc has a number on each cell of paper, and the top one gives the target" {
   made = designed(usual(1))
-  top = disc(made.toy, made.recipe, hint_of(made), 3).into_text()
+  top = disc(Handout(made), 3).into_text()
   expect top.count("font-size=\"5.5\"") == made.toy.discs[3].shape.paper_cells().size
   expect top.contains(">makes 20<") and top.contains(">Disc 4 of 4<")
 }

@@ -4,6 +4,7 @@ import io
 import markup
 import system
 import ./grid { RingCount, SpokeCount }
+import ./handout { Handout }
 import ./hint { hint_of, hint_words }
 import ./numbers { Goal }
 import ./puzzle { DiscCount, Puzzle, Recipe }
@@ -76,7 +77,7 @@ fn count_of(written: Str, recipe: Recipe) -> ToyCount {
 
 fn files_of_puzzle(made: Puzzle) -> List<File> {
   var files = List<File>()
-  for index, contents in sheets.disc_sheets(made.toy, made.recipe, hint_of(made)) {
+  for index, contents in sheets.disc_sheets(Handout(made)) {
     files.push(File { name: saving.disc_sheet_name(index), contents })
   }
 
@@ -140,7 +141,7 @@ fn make_stock(recipe: Recipe, count: ToyCount, folder: Path) -> u8 {
     return give_up("{problem}. Try a smaller count, more spokes or another seed")
   }
 
-  (pages, key_pages) = (sheets.stock_sheets(chosen), sheets.key_sheets(chosen))
+  (pages, key_pages) = (sheets.stock_sheets(chosen.handouts()), sheets.key_sheets(chosen))
   files = files_of_stock(pages, key_pages)
   saving.save_stock(files, folder) catch e { return io.report(3, "number-rings: {e}") }
 

@@ -3,7 +3,7 @@ import markup
 import ./arrows { letters_of }
 import ./collate { Extent, Part }
 import ./drawing
-import ./hint { hint_of }
+import ./handout { Handout }
 import ./key
 import ./layout { Place, Radius }
 import ./puzzle { Puzzle, Recipe }
@@ -66,51 +66,50 @@ pub fn extent_of(stack: Toy) -> Extent {
   Extent { sheets: last + 1, ends_short: layout.is_short(places, last) }
 }
 
-// This goes to the visitor, so it's drawn from the toy and any hint, and never from its answer.
-fn discs_to_cut(name: Str, stack: Toy, recipe: Recipe, hint: Char?, sheet: Int) -> Contents {
+fn discs_to_cut(name: Str, handout: Handout, sheet: Int) -> Contents {
   var pictures = List<Html>()
-  for index, place in places_of(stack) {
+  for index, place in places_of(handout.toy) {
     if place.sheet != sheet { continue }
-    pictures.push(svg.moved(place.x, place.y, [drawing.disc(stack, recipe, hint, index)]))
+    pictures.push(svg.moved(place.x, place.y, [drawing.disc(handout, index)]))
   }
 
   Contents {
-    title: "{name}: sheet {sheet + 1} of {extent_of(stack).sheets}",
-    directions: directions_to_build(recipe),
+    title: "{name}: sheet {sheet + 1} of {extent_of(handout.toy).sheets}",
+    directions: directions_to_build(handout.recipe),
     pictures,
-    options: options_for(recipe),
+    options: options_for(handout.recipe),
   }
 }
 
-pub fn disc_sheets(stack: Toy, recipe: Recipe, hint: Char?) -> List<Text> {
-  claim 1 <= result.size <= stack.discs.size
+pub fn disc_sheets(handout: Handout) -> List<Text> {
+  claim 1 <= result.size <= handout.toy.discs.size
 
-  List.filled_by(extent_of(stack).sheets, sheet => {
-    svg.file(whole_sheet(discs_to_cut("Turn the Number Rings", stack, recipe, hint, sheet)))
+  List.filled_by(extent_of(handout.toy).sheets, sheet => {
+    svg.file(whole_sheet(discs_to_cut("Turn the Number Rings", handout, sheet)))
   })
 }
 
-fn part_of_stock(chosen: Stock, part: Part) -> Contents {
-  made = chosen.toys[part.toy]
-  discs_to_cut("Puzzle {made.recipe.seed}", made.toy, made.recipe, hint_of(made), part.sheet)
+fn part_of_stock(handouts: [Handout], part: Part) -> Contents {
+  handout = handouts[part.toy]
+  discs_to_cut("Puzzle {handout.recipe.seed}", handout, part.sheet)
 }
 
 // Returns the visitors' sheets, in the order that they're printed.
-pub fn stock_sheets(chosen: Stock) -> List<Html> {
-  collate.cards_for(chosen.toys.map(made => extent_of(made.toy))).map(card => match card {
-    :whole(part) => whole_sheet(part_of_stock(chosen, part))
+pub fn stock_sheets(handouts: [Handout]) -> List<Html> {
+  collate.cards_for(handouts.map(handout => extent_of(handout.toy))).map(card => match card {
+    :whole(part) => whole_sheet(part_of_stock(handouts, part))
     :halves(upper, lower) =>
-      shared_sheet(part_of_stock(chosen, upper), part_of_stock(chosen, lower))
+      shared_sheet(part_of_stock(handouts, upper), part_of_stock(handouts, lower))
   })
 }
 
 // Returns the toy as it looks when it's solved, with each spoke's total beyond its end.
 fn solved_toy(made: Puzzle) -> Html {
-  stack = made.toy
+  (stack, handout) = (made.toy, Handout(made))
   var discs = List<Html>(), totals = List<Html>()
   for index, turn in made.answer {
     angle = drawing.spoke_angle(turn, stack.spokes)
-    discs.push(svg.turned(angle, [drawing.disc(stack, made.recipe, hint_of(made), index)]))
+    discs.push(svg.turned(angle, [drawing.disc(handout, index)]))
   }
 
   // The totals stay upright, since a 9 that was turned with its spoke could read as a 6.
@@ -141,7 +140,7 @@ fn caption(made: Puzzle, disc: Int) -> List<Html> {
 
 // Returns a row of small discs, each turned as it lies in the answer, with its decoys faded.
 fn discs_taken_apart(made: Puzzle) -> List<Html> {
-  stack = made.toy
+  (stack, handout) = (made.toy, Handout(made))
   radii = List.filled_by(stack.discs.size, disc => F64(drawing.radius(stack, disc)))
   gap = 4.0
   gaps = gap * F64(radii.size - 1)
@@ -149,7 +148,7 @@ fn discs_taken_apart(made: Puzzle) -> List<Html> {
 
   var row = List<Html>(), left = -(scale * radii.sum() + gaps / 2.0)
   for index, turn in made.answer {
-    picture = drawing.disc(stack, made.recipe, hint_of(made), index, faded: made.decoys())
+    picture = drawing.disc(handout, index, faded: made.decoys())
     middle = (left + scale * radii[index]).round().to_int() else panic("it's on the page")
     small = svg.moved(0, 0, [svg.turned(drawing.spoke_angle(turn, stack.spokes), [picture])], scale)
     row.push(svg.moved(middle, 222, [small] + caption(made, index)))

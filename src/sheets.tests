@@ -25,13 +25,13 @@ test "the answer fades all but one number for each place" {
 
 test "a visitor's sheets don't mark the decoys" {
   made = designed(usual(3))
-  pages = disc_sheets(made.toy, made.recipe, hint_of(made)).join("")
+  pages = disc_sheets(Handout(made)).join("")
   expect pages.count(bold_number) == 4 * 12 + made.decoys().size
     and not pages.contains(faint_number)
 }
 
 test "a stock's sheets name their puzzles, and short ones share" {
-  pages = stock_sheets(stocked(usual(7), 3))
+  pages = stock_sheets(stocked(usual(7), 3).handouts())
   expect pages.map(page => labels_after("Puzzle ", page.text()).join(", ")) == [
     "7: sheet 1 of 2, 7, 7",
     "8: sheet 1 of 2, 8, 8",
@@ -47,7 +47,7 @@ test "discs that end at 129 mm share a sheet, and those that end at 133 don't" {
   (spokes, pages) = each((18, 1), (20, 2))
   goal = Goal { rings: 2, low: 1, high: 9, target: 10 }
   recipe = Recipe { ..usual(1), discs: 2, spokes: grid.SpokeCount(spokes), goal }
-  expect stock_sheets(stocked(recipe, 2)).size == pages
+  expect stock_sheets(stocked(recipe, 2).handouts()).size == pages
 }
 
 // Returns the words between a key's directions and its footer.
@@ -81,7 +81,7 @@ test "the key has 40 toys to a page" {
 }
 
 test "a print job has its own copy of each sheet, in order" {
-  pages = stock_sheets(stocked(usual(7), 3))
+  pages = stock_sheets(stocked(usual(7), 3).handouts())
   job = svg.print_job("Toys", pages)
   expect pieces_between(job, "<div>", "</div>") == pages.map(page => page.xml())
 }
@@ -92,19 +92,20 @@ const hint_to = "HINT:BLUEDISC(2NDLOWEST),ARROWTO"
 test "the rim has a hint only if it's asked for, and the answer's pictures agree" {
   (recipe, rim) = each((usual(7), "{plain_rim}"), (hinted(usual(7)), "{plain_rim}{hint_to}D"))
   made = designed(recipe)
-  expect rims_on(disc_sheets(made.toy, made.recipe, hint_of(made)).join("")) == [rim]
+  expect rims_on(disc_sheets(Handout(made)).join("")) == [rim]
   expect rims_on(answer_sheet(made)) == [rim, rim]
 }
 
 test "each toy in a stock has its own hint, and the key's rows are the same" {
   chosen = stocked(hinted(usual(7)), 3)
-  expect stock_sheets(chosen).flat_map(page => rims_on(page.text()))
+  expect stock_sheets(chosen.handouts()).flat_map(page => rims_on(page.text()))
     == ['D', 'L', 'K'].map(letter => "{plain_rim}{hint_to}{letter}")
   expect table_on(key_sheets(chosen)[0]) == table_on(key_sheets(stocked(usual(7), 3))[0])
 }
 
 test "every footer of a stock with hints says so" {
   chosen = stocked(hinted(usual(7)), 3)
-  footers = (stock_sheets(chosen) + key_sheets(chosen)).flat_map(page => footers_on(page.text()))
+  footers =
+    (stock_sheets(chosen.handouts()) + key_sheets(chosen)).flat_map(page => footers_on(page.text()))
   expect footers.size == 7 and footers.all(footer => footer.words().has("--hint"))
 }

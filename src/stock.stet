@@ -1,6 +1,7 @@
 // Chooses a day's toys, so that no two have the same answer.
 import ./arrows { arrow_target, arrows_lead_to_answer, letter_shown, letters_of }
 import ./grid { spoke_letter }
+import ./handout { Handout }
 import ./puzzle { Puzzle, Recipe }
 import ./toy { is_setting, solves }
 
@@ -22,6 +23,8 @@ pub type Stock {
   claim every at, made in @toys {
     every earlier in 0..at { letters_of(@toys[earlier]) != letters_of(made) }
   }
+
+pub fn Stock.handouts(self) -> List<Handout> { @toys.map(made => Handout(made)) }
 
 // Pointing a toy's arrows to the letters that were overheard solves it just if they were its own.
 pub proof fn letters_solve_one_toy(chosen: Stock, heard: Int, held: Int, setting: [Int]) {
