@@ -1,17 +1,15 @@
 // number-rings FOLDER [OPTIONS]
 import cli
 import io
-import markup
 import system
 import ./grid { RingCount, SpokeCount }
 import ./handout { Handout }
 import ./hint { hint_of, hint_words }
 import ./numbers { Goal }
 import ./puzzle { DiscCount, Puzzle, Recipe }
-import ./saving { File }
+import ./saving
 import ./sheets
 import ./stock { ToyCount }
-import ./svg
 import ./toy { Number }
 
 // Designs a cut-out wheel puzzle, and saves its sheets in FOLDER as SVG.
@@ -75,31 +73,6 @@ fn count_of(written: Str, recipe: Recipe) -> ToyCount {
   fail cli.invalid("number-rings", "--count has to be from 2 to {most}")
 }
 
-fn files_of_puzzle(made: Puzzle) -> List<File> {
-  var files = List<File>()
-  for index, contents in sheets.disc_sheets(Handout(made)) {
-    files.push(File { name: saving.disc_sheet_name(index), contents })
-  }
-
-  files + [File { name: saving.answer_name, contents: sheets.answer_sheet(made) }]
-}
-
-// The key's pages are saved backward, since its first one marks a complete stock.
-fn files_of_stock(pages: [Html], key_pages: [Html]) -> List<File> {
-  var files = List<File>()
-  for index, page in pages {
-    files.push(File { name: saving.stock_sheet_name(index), contents: svg.file(page) })
-  }
-
-  job = svg.print_job("Turn the Number Rings", pages)
-  files.push(File { name: saving.print_job_name, contents: job })
-  for index, page in reverse key_pages {
-    files.push(File { name: saving.key_name(index), contents: svg.file(page) })
-  }
-
-  files
-}
-
 fn what_was_checked(recipe: Recipe) -> Text {
   settings = recipe.spokes.pow(recipe.discs - 1).with_commas()
   "just 1 of {settings} settings makes {recipe.goal.target} on every spoke."
@@ -111,8 +84,8 @@ fn give_up(message: Str) -> u8 {
 
 fn make_puzzle(recipe: Recipe, folder: Path) -> u8 {
   // Making one toy never removes or changes a finished stock.
-  claim before io.remove(_, _) { last io.exists(saving.key_path(folder)) returned false }
-  claim before io.save(_, _, _) { last io.exists(saving.key_path(folder)) returned false }
+  claim before io.remove(_, _) { last io.exists(saving.first_key_page(folder)) returned false }
+  claim before io.save(_, _, _) { last io.exists(saving.first_key_page(folder)) returned false }
   claim never uses files except [files.read, io.make_folders, io.lock, io.sync, io.remove, io.save]
 
   made = puzzle.design(recipe) else {
@@ -120,8 +93,8 @@ fn make_puzzle(recipe: Recipe, folder: Path) -> u8 {
     return give_up("none of {puzzle.max_attempts} designs had just one answer. {advice}")
   }
 
-  files = files_of_puzzle(made)
-  saving.save_puzzle(files, folder) catch e {
+  pages = sheets.disc_sheets(Handout(made))
+  saving.save_puzzle(pages, sheets.answer_sheet(made), folder) catch e {
     return match e {
       saving.HoldsStock(_) =>
         io.report(3, "number-rings: {folder} holds a stock, so use another folder")
@@ -131,7 +104,8 @@ fn make_puzzle(recipe: Recipe, folder: Path) -> u8 {
 
   Console.print("Puzzle {recipe.seed}: {what_was_checked(recipe)}")
   if hint_of(made) is some(letter) { Console.print(hint_words(letter)) }
-  Console.print("Saved {files.map(file => file.name).join(", ")}")
+  sheet_names = List.filled_by(pages.size, index => saving.disc_sheet_name(index)).join(", ")
+  Console.print("Saved {sheet_names}, {saving.answer_name}")
   0
 }
 
@@ -142,8 +116,7 @@ fn make_stock(recipe: Recipe, count: ToyCount, folder: Path) -> u8 {
   }
 
   (pages, key_pages) = (sheets.stock_sheets(chosen.handouts()), sheets.key_sheets(chosen))
-  files = files_of_stock(pages, key_pages)
-  saving.save_stock(files, folder) catch e { return io.report(3, "number-rings: {e}") }
+  saving.save_stock(pages, key_pages, folder) catch e { return io.report(3, "number-rings: {e}") }
 
   (first, last) = (chosen.toys[0].recipe.seed, chosen.toys[count - 1].recipe.seed)
   Console.print("Puzzles {first} to {last}: in each, {what_was_checked(recipe)}")
@@ -152,7 +125,7 @@ fn make_stock(recipe: Recipe, count: ToyCount, folder: Path) -> u8 {
   }
 
   if recipe.has_hint { Console.print("Each toy has its own hint.") }
-  key_names = List.filled_by(key_pages.size, index => saving.key_name(index)).join(", ")
+  key_names = List.filled_by(key_pages.size, index => saving.key_page_name(index)).join(", ")
   Console.print(
     "Saved {count} toys on {pages.size.with_noun("sheet")}, {saving.print_job_name}, {key_names}"
   )

@@ -125,9 +125,3 @@ test "when no design has one answer, it says so and keeps the last puzzle" with 
     expect saved("toy/discs-1.svg").contains(">Puzzle 1<")
   })
 }
-
-test "a key's first page is saved last" {
-  page: Html = "<svg></svg>"
-  expect files_of_stock([page], [page, page, page]).map(file => file.name)
-    == ["toys-0001.svg", "toys.html", "answers-3.svg", "answers-2.svg", "answers-1.svg"]
-}

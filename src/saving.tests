@@ -131,6 +131,14 @@ test "getting one toy's answer back leaves its stock as it was" with scenarios {
 
 // Crashes and races.
 
+test "a key's first page is the marker, and so is saved last" {
+  page: Html = "<svg></svg>"
+  files = files_of_stock([page], [page, page, page])
+  expect files.others.map(file => file.name)
+    == ["toys-0001.svg", "toys.html", "answers-3.svg", "answers-2.svg"]
+  expect files.marker.name == "answers-1.svg"
+}
+
 // A run that's killed may leave a hidden part of the file that it was saving.
 fn visible_files_in(folder: Str) -> Map<Text, Text> {
   var files = files_in(folder)

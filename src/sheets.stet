@@ -81,11 +81,11 @@ fn discs_to_cut(name: Str, handout: Handout, sheet: Int) -> Contents {
   }
 }
 
-pub fn disc_sheets(handout: Handout) -> List<Text> {
+pub fn disc_sheets(handout: Handout) -> List<Html> {
   claim 1 <= result.size <= handout.toy.discs.size
 
   List.filled_by(extent_of(handout.toy).sheets, sheet => {
-    svg.file(whole_sheet(discs_to_cut("Turn the Number Rings", handout, sheet)))
+    whole_sheet(discs_to_cut("Turn the Number Rings", handout, sheet))
   })
 }
 
@@ -162,14 +162,14 @@ const how_to_set = "Set the discs in order from disc 2 upward. Hold the lower on
 const how_to_uncover = "Turn higher discs aside if they cover an arrow."
 
 // This one stays at the stall.
-pub fn answer_sheet(made: Puzzle) -> Text {
+pub fn answer_sheet(made: Puzzle) -> Html {
   directions: List<Text> = [
     how_to_set,
     "{how_to_uncover} The faint numbers on the small discs are the decoys.",
   ]
   pictures = [solved_toy(made)] + discs_taken_apart(made)
   title = "The answer to puzzle {made.recipe.seed}"
-  svg.file(whole_sheet(Contents { title, directions, pictures, options: options_for(made.recipe) }))
+  whole_sheet(Contents { title, directions, pictures, options: options_for(made.recipe) })
 }
 
 // So do these, which stand in for a stock's answer sheets.

@@ -8,8 +8,7 @@ const bold_number = "font-size=\"5.5\" font-weight=\"bold\""
 
 test "the answer gives each spoke's total and each disc's color and letter" {
   made = designed(usual(7))
-  page = answer_sheet(made)
-  expect page.count(">= 20<") == 12
+  expect answer_sheet(made).text().count(">= 20<") == 12
   expect [0, 1, 2, 3].map(disc => labels_in(Html.join(caption(made, disc)).text()).join(", ")) == [
     "Disc 1, held still",
     "Disc 2, blue, arrow to D",
@@ -25,7 +24,7 @@ test "the answer fades all but one number for each place" {
 
 test "a visitor's sheets don't mark the decoys" {
   made = designed(usual(3))
-  pages = disc_sheets(Handout(made)).join("")
+  pages = Html.join(disc_sheets(Handout(made))).into_text()
   expect pages.count(bold_number) == 4 * 12 + made.decoys().size
     and not pages.contains(faint_number)
 }
@@ -92,8 +91,8 @@ const hint_to = "HINT:BLUEDISC(2NDLOWEST),ARROWTO"
 test "the rim has a hint only if it's asked for, and the answer's pictures agree" {
   (recipe, rim) = each((usual(7), "{plain_rim}"), (hinted(usual(7)), "{plain_rim}{hint_to}D"))
   made = designed(recipe)
-  expect rims_on(disc_sheets(Handout(made)).join("")) == [rim]
-  expect rims_on(answer_sheet(made)) == [rim, rim]
+  expect rims_on(Html.join(disc_sheets(Handout(made))).text()) == [rim]
+  expect rims_on(answer_sheet(made).text()) == [rim, rim]
 }
 
 test "each toy in a stock has its own hint, and the key's rows are the same" {
