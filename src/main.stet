@@ -1,7 +1,6 @@
 // number-rings FOLDER [OPTIONS]
 import cli
 import io
-import system
 import ./grid { RingCount, SpokeCount }
 import ./handout { Handout }
 import ./hint { hint_of, hint_words }
@@ -29,6 +28,14 @@ data Options {
 
 Options is cli.Cli { folder as "FOLDER", count as "--count N" }
 
+const program_name: Literal = "number-rings"
+
+// These are exit codes. For a wrong option, `cli.report` returns 2.
+const gave_up: u8 = 1
+const not_saved: u8 = 3
+
+fn wrong_option(message: LogLine) -> cli.Error { cli.invalid(program_name, message) }
+
 // How far the target has to be from the least and the most that a spoke could add up to. At either
 // extreme, every setting would win. Near one, so many designs with five or six discs have a second
 // answer that throwing those away skews the sizes of the decoys.
@@ -40,12 +47,12 @@ fn goal_of(options: Options) -> Goal {
   lowest = options.rings * options.low + target_margin(options.discs)
   highest = options.rings * options.high - target_margin(options.discs)
   if lowest > highest {
-    fail cli.invalid("number-rings", "{options.discs} discs need a wider range or more rings")
+    fail wrong_option("{options.discs} discs need a wider range or more rings")
   }
 
   target = options.target else (lowest + highest) / 2
   if target < lowest or target > highest {
-    fail cli.invalid("number-rings", "--target has to be from {lowest} to {highest}")
+    fail wrong_option("--target has to be from {lowest} to {highest}")
   }
 
   Goal { rings: options.rings, low: options.low, high: options.high, target }
@@ -53,7 +60,7 @@ fn goal_of(options: Options) -> Goal {
 
 fn recipe_of(options: Options) -> Recipe {
   if options.hint and options.discs == 2 {
-    fail cli.invalid("number-rings", "--hint needs 3 or more discs, or it gives the answer away")
+    fail wrong_option("--hint needs 3 or more discs, or it gives the answer away")
   }
 
   Recipe {
@@ -70,16 +77,12 @@ fn recipe_of(options: Options) -> Recipe {
 fn count_of(written: Str, recipe: Recipe) -> ToyCount {
   most = stock.most_toys(recipe)
   if written.to_int() is some(count) and 2 <= count <= most { return count }
-  fail cli.invalid("number-rings", "--count has to be from 2 to {most}")
+  fail wrong_option("--count has to be from 2 to {most}")
 }
 
 fn what_was_checked(recipe: Recipe) -> Text {
   settings = recipe.spokes.pow(recipe.discs - 1).with_commas()
   "just 1 of {settings} settings makes {recipe.goal.target} on every spoke."
-}
-
-fn give_up(message: Str) -> u8 {
-  io.report(1, "number-rings: {system.unquoted_line(message)}")
 }
 
 fn make_puzzle(recipe: Recipe, folder: Path) -> u8 {
@@ -89,16 +92,17 @@ fn make_puzzle(recipe: Recipe, folder: Path) -> u8 {
   claim never uses files except [files.read, io.make_folders, io.lock, io.sync, io.remove, io.save]
 
   made = puzzle.design(recipe) else {
-    advice = "Try fewer discs, more spokes, a wider range or a target nearer the middle"
-    return give_up("none of {puzzle.max_attempts} designs had just one answer. {advice}")
+    problem: LogLine = "none of {puzzle.max_attempts} designs had just one answer"
+    advice: LogLine = "Try fewer discs, more spokes, a wider range or a target nearer the middle"
+    return io.report(gave_up, "{program_name}: {problem}. {advice}")
   }
 
   pages = sheets.disc_sheets(Handout(made))
   saving.save_puzzle(pages, sheets.answer_sheet(made), folder) catch e {
     return match e {
       saving.HoldsStock(_) =>
-        io.report(3, "number-rings: {folder} holds a stock, so use another folder")
-      io.Error(reason) => io.report(3, "number-rings: {reason}")
+        io.report(not_saved, "{program_name}: {folder} holds a stock, so use another folder")
+      io.Error(reason) => io.report(not_saved, "{program_name}: {reason}")
     }
   }
 
@@ -111,12 +115,15 @@ fn make_puzzle(recipe: Recipe, folder: Path) -> u8 {
 
 fn make_stock(recipe: Recipe, count: ToyCount, folder: Path) -> u8 {
   chosen = stock.choose(recipe, count) else {
-    problem = "{stock.max_passed_in_a_row} numbers in a row gave no toy with a new answer"
-    return give_up("{problem}. Try a smaller count, more spokes or another seed")
+    problem: LogLine = "{stock.max_passed_in_a_row} numbers in a row gave no toy with a new answer"
+    advice: LogLine = "Try a smaller count, more spokes or another seed"
+    return io.report(gave_up, "{program_name}: {problem}. {advice}")
   }
 
   (pages, key_pages) = (sheets.stock_sheets(chosen.handouts()), sheets.key_sheets(chosen))
-  saving.save_stock(pages, key_pages, folder) catch e { return io.report(3, "number-rings: {e}") }
+  saving.save_stock(pages, key_pages, folder) catch e {
+    return io.report(not_saved, "{program_name}: {e}")
+  }
 
   (first, last) = (chosen.toys[0].recipe.seed, chosen.toys[count - 1].recipe.seed)
   Console.print("Puzzles {first} to {last}: in each, {what_was_checked(recipe)}")
@@ -133,7 +140,7 @@ fn make_stock(recipe: Recipe, count: ToyCount, folder: Path) -> u8 {
 }
 
 fn main() -> u8 {
-  options = cli.read<Options>("number-rings") catch e { return cli.report(e) }
+  options = cli.read<Options>(program_name) catch e { return cli.report(e) }
   recipe = recipe_of(options) catch e { return cli.report(e) }
   written = options.count else return make_puzzle(recipe, options.folder.path())
   count = count_of(written, recipe) catch e { return cli.report(e) }
