@@ -3,10 +3,10 @@ import random
 import server/scenarios { run_command }
 import ./carve { Openings }
 import ./command { with_tool }
+import ./frame
 import ./grid { RingCount }
 import ./numbers { Goal }
 import ./puzzle { DiscCount, Puzzle, Recipe }
-import ./sheets
 import ./toy { Toy }
 
 // For each disc and size, how much that size raises the log odds that a number there is real.
@@ -123,7 +123,7 @@ test "at the extreme targets for 5 spokes, sizes leave the answer past a sixth" 
   with_tool(() => {
     goal = Goal { rings, low: 1, high: 9, target: extreme }
     var recipe = Recipe { seed: 0, discs, spokes: 5, goal, openings }
-    while run_command("toy {sheets.options_for(recipe)}").exit_code == 2 {
+    while run_command("toy {frame.options_for(recipe)}").exit_code == 2 {
       recipe.goal.target += inward
     }
 

@@ -27,3 +27,7 @@ pub fn rims_on(sheet: Str) -> List<Text> {
   rims = pieces_between(sheet, "<g font-family=\"monospace\">", "\n</g>")
   rims.map(rim => labels_in(rim).join(""))
 }
+
+// These are in the label of a number in a cell, on a toy with the usual spokes.
+pub const faint_number = "font-size=\"5.5\" font-weight=\"normal\""
+pub const bold_number = "font-size=\"5.5\" font-weight=\"bold\""

@@ -1,6 +1,7 @@
 // number-rings FOLDER [OPTIONS]
 import cli
 import io
+import ./answer_sheet
 import ./grid { RingCount, SpokeCount }
 import ./handout { Handout }
 import ./hint { hint_of, hint_words }
@@ -98,7 +99,7 @@ fn make_puzzle(recipe: Recipe, folder: Path) -> u8 {
   }
 
   pages = sheets.disc_sheets(Handout(made))
-  saving.save_puzzle(pages, sheets.answer_sheet(made), folder) catch e {
+  saving.save_puzzle(pages, answer_sheet.page(made), folder) catch e {
     return match e {
       saving.HoldsStock(_) =>
         io.report(not_saved, "{program_name}: {folder} holds a stock, so use another folder")

@@ -1,51 +1,16 @@
 // The pages to print.
 import markup
-import ./arrows { letters_of }
+import ./answer_sheet { how_to_set, how_to_uncover }
 import ./collate { Extent, Part }
 import ./drawing
+import ./frame { Contents, options_for, shared_sheet, whole_sheet }
 import ./handout { Handout }
 import ./key
 import ./layout { Place, Radius }
-import ./puzzle { Puzzle, Recipe }
+import ./puzzle { Recipe }
 import ./stock { Stock }
-import ./svg { label }
+import ./svg
 import ./toy { Toy }
-
-// Returns the options that make this puzzle again.
-pub fn options_for(recipe: Recipe) -> Text {
-  goal = recipe.goal
-  sizes = "--discs {recipe.discs} --rings {goal.rings} --spokes {recipe.spokes}"
-  values = "--low {goal.low} --high {goal.high} --target {goal.target}"
-  windows = if recipe.openings is :notches_only { " --no-windows" } else { "" }
-  hint = if recipe.has_hint { " --hint" } else { "" }
-  "--seed {recipe.seed} {sizes} {values}{windows}{hint}"
-}
-
-// What's printed on a sheet, or on half of one. The options let the stall get a lost answer back.
-data Contents { title: Text, directions: List<Text>, pictures: List<Html>, options: Text }
-
-const footer_y = 267
-
-fn Contents.laid_out(self, footer_at: Int) -> List<Html> {
-  var parts: List<Html> = [label(@title, 14.0, 6.5, :bold)]
-  for at, line in @directions { parts.push(label(line, 21.5 + 4.5 * F64(at), 3.2)) }
-  parts.extend(@pictures)
-  parts.push(label("Made with {@options}", F64(footer_at), 2.6, :faint))
-  parts
-}
-
-fn whole_sheet(contents: Contents) -> Html { svg.page(contents.title, contents.laid_out(footer_y)) }
-
-// The lower half is moved down this far, which puts its footer where a whole sheet's is.
-const half_height = 132
-
-fn shared_sheet(upper: Contents, lower: Contents) -> Html {
-  middle = svg.decimal(F64(svg.page_height) / 2.0)
-  line: Html = "<path d=\"M-95,{middle}h190\" fill=\"none\" stroke=\"#222\" stroke-width=\"0.3\" stroke-dasharray=\"3 2\"/>"
-  footer_at = footer_y - half_height
-  moved_down = svg.moved(0, half_height, lower.laid_out(footer_at))
-  svg.page("{upper.title}, and {lower.title}", upper.laid_out(footer_at) + [line, moved_down])
-}
 
 fn directions_to_build(recipe: Recipe) -> List<Text> {
   windows = if recipe.openings is :notches_only { "" } else { ", and cut out the white windows" }
@@ -101,75 +66,6 @@ pub fn stock_sheets(handouts: [Handout]) -> List<Html> {
     :halves(upper, lower) =>
       shared_sheet(part_of_stock(handouts, upper), part_of_stock(handouts, lower))
   })
-}
-
-// Returns the toy as it looks when it's solved, with each spoke's total beyond its end.
-fn solved_toy(made: Puzzle) -> Html {
-  (stack, handout) = (made.toy, Handout(made))
-  var discs = List<Html>(), totals = List<Html>()
-  for index, turn in made.answer {
-    angle = drawing.spoke_angle(turn, stack.spokes)
-    discs.push(svg.turned(angle, [drawing.disc(handout, index)]))
-  }
-
-  // The totals stay upright, since a 9 that was turned with its spoke could read as a 6.
-  shown_radius = 70.0
-  for spoke in 0..stack.spokes {
-    total = label("= {stack.total(made.answer, spoke)}", 0.0, 4.0)
-    angle = drawing.spoke_angle(spoke, stack.spokes)
-    totals.push(svg.moved_out(shown_radius + 7.0, angle, [total]))
-  }
-
-  scale = shown_radius / F64(drawing.radius(stack, 0))
-  svg.moved(0, 110, [svg.moved(0, 0, discs, scale)] + totals)
-}
-
-// Returns what's written under a small disc. A pinned toy's hubs are covered, so this can't refer
-// to their writing.
-fn caption(made: Puzzle, disc: Int) -> List<Html> {
-  lines: List<Text> = if disc == 0 {
-    ["held still"]
-  } else {
-    [drawing.color(disc).name, "arrow to {letters_of(made)[disc - 1]}"]
-  }
-
-  var labels: List<Html> = [label("Disc {disc + 1}", 32.0, 3.4, :bold)]
-  for at, line in lines { labels.push(label(line, 36.0 + 3.8 * F64(at), 3.0)) }
-  labels
-}
-
-// Returns a row of small discs, each turned as it lies in the answer, with its decoys faded.
-fn discs_taken_apart(made: Puzzle) -> List<Html> {
-  (stack, handout) = (made.toy, Handout(made))
-  radii = List.filled_by(stack.discs.size, disc => F64(drawing.radius(stack, disc)))
-  gap = 4.0
-  gaps = gap * F64(radii.size - 1)
-  scale = min((188.0 - gaps) / (2.0 * radii.sum()), 28.0 / radii[0])
-
-  var row = List<Html>(), left = -(scale * radii.sum() + gaps / 2.0)
-  for index, turn in made.answer {
-    picture = drawing.disc(handout, index, faded: made.decoys())
-    middle = (left + scale * radii[index]).round().to_int() else panic("it's on the page")
-    small = svg.moved(0, 0, [svg.turned(drawing.spoke_angle(turn, stack.spokes), [picture])], scale)
-    row.push(svg.moved(middle, 222, [small] + caption(made, index)))
-    left += 2.0 * scale * radii[index] + gap
-  }
-
-  row
-}
-
-const how_to_set = "Set the discs in order from disc 2 upward. Hold the lower ones still, and point each arrow to its letter."
-const how_to_uncover = "Turn higher discs aside if they cover an arrow."
-
-// This one stays at the stall.
-pub fn answer_sheet(made: Puzzle) -> Html {
-  directions: List<Text> = [
-    how_to_set,
-    "{how_to_uncover} The faint numbers on the small discs are the decoys.",
-  ]
-  pictures = [solved_toy(made)] + discs_taken_apart(made)
-  title = "The answer to puzzle {made.recipe.seed}"
-  whole_sheet(Contents { title, directions, pictures, options: options_for(made.recipe) })
 }
 
 // So do these, which stand in for a stock's answer sheets.

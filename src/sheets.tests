@@ -1,26 +1,9 @@
-import ./labels { footers_on, labels_after, labels_in, pieces_between, rims_on }
+import ./grid
+import ./labels {
+  bold_number, faint_number, footers_on, labels_after, labels_in, pieces_between, rims_on,
+}
 import ./numbers { Goal }
 import ./samples { designed, hinted, stocked, usual }
-import ./grid
-
-const faint_number = "font-size=\"5.5\" font-weight=\"normal\""
-const bold_number = "font-size=\"5.5\" font-weight=\"bold\""
-
-test "the answer gives each spoke's total and each disc's color and letter" {
-  made = designed(usual(7))
-  expect answer_sheet(made).text().count(">= 20<") == 12
-  expect [0, 1, 2, 3].map(disc => labels_in(Html.join(caption(made, disc)).text()).join(", ")) == [
-    "Disc 1, held still",
-    "Disc 2, blue, arrow to D",
-    "Disc 3, pink, arrow to F",
-    "Disc 4, green, arrow to M",
-  ]
-}
-
-test "the answer fades all but one number for each place" {
-  row = Html.join(discs_taken_apart(designed(usual(3))))
-  expect row.text().count(bold_number) == 4 * 12 and row.text().contains(faint_number)
-}
 
 test "a visitor's sheets don't mark the decoys" {
   made = designed(usual(3))
@@ -92,7 +75,7 @@ test "the rim has a hint only if it's asked for, and the answer's pictures agree
   (recipe, rim) = each((usual(7), "{plain_rim}"), (hinted(usual(7)), "{plain_rim}{hint_to}D"))
   made = designed(recipe)
   expect rims_on(Html.join(disc_sheets(Handout(made))).text()) == [rim]
-  expect rims_on(answer_sheet(made).text()) == [rim, rim]
+  expect rims_on(answer_sheet.page(made).text()) == [rim, rim]
 }
 
 test "each toy in a stock has its own hint, and the key's rows are the same" {
