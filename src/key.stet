@@ -1,8 +1,11 @@
-// Draws the table on one page of a stock's key.
+// A stock's key, which stays at the stall in place of its toys' answer sheets.
 import markup
+import ./answer_sheet { how_to_set, how_to_uncover }
 import ./arrows { letters_of }
 import ./drawing
+import ./frame { Contents, options_for, whole_sheet }
 import ./puzzle { DiscCount, Puzzle }
+import ./stock { Stock }
 import ./svg { decimal, label }
 
 pub const rows_per_page = 40
@@ -52,10 +55,20 @@ fn row(made: Puzzle, index: Int) -> List<Html> {
   cells
 }
 
-pub fn table_of(toys: [Puzzle]) -> List<Html> {
+fn table_of(toys: [Puzzle]) -> List<Html> {
   require 1 <= toys.size <= rows_per_page
 
   var cells = headings(toys[0].recipe.discs)
   for index, made in toys { cells.extend(row(made, index)) }
   cells
+}
+
+pub fn pages(chosen: Stock) -> List<Html> {
+  groups = chosen.toys.chunks(rows_per_page).list()
+  List.filled_by(groups.size, page => whole_sheet(Contents {
+    title: "The answers: page {page + 1} of {groups.size}",
+    directions: [how_to_set, "{how_to_uncover} A puzzle's number is on its top disc."],
+    pictures: table_of(groups[page]),
+    options: "{options_for(chosen.recipe)} --count {chosen.toys.size}",
+  }))
 }

@@ -5,12 +5,13 @@ import ./answer_sheet
 import ./grid { RingCount, SpokeCount }
 import ./handout { Handout }
 import ./hint { hint_of, hint_words }
+import ./key
 import ./numbers { Goal }
 import ./puzzle { DiscCount, Puzzle, Recipe }
 import ./saving
-import ./sheets
 import ./stock { ToyCount }
 import ./toy { Number }
+import ./visitor_sheets
 
 // Designs a cut-out wheel puzzle, and saves its sheets in FOLDER as SVG.
 data Options {
@@ -98,8 +99,8 @@ fn make_puzzle(recipe: Recipe, folder: Path) -> u8 {
     return io.report(gave_up, "{program_name}: {problem}. {advice}")
   }
 
-  pages = sheets.disc_sheets(Handout(made))
-  saving.save_puzzle(pages, answer_sheet.page(made), folder) catch e {
+  sheets = visitor_sheets.for_toy(Handout(made))
+  saving.save_puzzle(sheets, answer_sheet.page(made), folder) catch e {
     return match e {
       saving.HoldsStock(_) =>
         io.report(not_saved, "{program_name}: {folder} holds a stock, so use another folder")
@@ -109,7 +110,7 @@ fn make_puzzle(recipe: Recipe, folder: Path) -> u8 {
 
   Console.print("Puzzle {recipe.seed}: {what_was_checked(recipe)}")
   if hint_of(made) is some(letter) { Console.print(hint_words(letter)) }
-  sheet_names = List.filled_by(pages.size, index => saving.disc_sheet_name(index)).join(", ")
+  sheet_names = List.filled_by(sheets.size, index => saving.disc_sheet_name(index)).join(", ")
   Console.print("Saved {sheet_names}, {saving.answer_name}")
   0
 }
@@ -121,8 +122,8 @@ fn make_stock(recipe: Recipe, count: ToyCount, folder: Path) -> u8 {
     return io.report(gave_up, "{program_name}: {problem}. {advice}")
   }
 
-  (pages, key_pages) = (sheets.stock_sheets(chosen.handouts()), sheets.key_sheets(chosen))
-  saving.save_stock(pages, key_pages, folder) catch e {
+  (sheets, key_pages) = (visitor_sheets.for_stock(chosen.handouts()), key.pages(chosen))
+  saving.save_stock(sheets, key_pages, folder) catch e {
     return io.report(not_saved, "{program_name}: {e}")
   }
 
@@ -135,7 +136,7 @@ fn make_stock(recipe: Recipe, count: ToyCount, folder: Path) -> u8 {
   if recipe.has_hint { Console.print("Each toy has its own hint.") }
   key_names = List.filled_by(key_pages.size, index => saving.key_page_name(index)).join(", ")
   Console.print(
-    "Saved {count} toys on {pages.size.with_noun("sheet")}, {saving.print_job_name}, {key_names}"
+    "Saved {count} toys on {sheets.size.with_noun("sheet")}, {saving.print_job_name}, {key_names}"
   )
   0
 }

@@ -1,7 +1,7 @@
 import ./samples { designed, disc_of, hinted, small_toy, toy_of, usual }
 import ./saving
-import ./sheets
 import ./stock
+import ./visitor_sheets
 
 // A plain model: lays the discs on the table from the bottom up, and adds what's left in sight.
 fn totals_on_table(made: Toy, setting: [Int]) -> List<Int> {
@@ -153,7 +153,7 @@ test "no size of toy takes more sheets than saving allows for" {
       for spokes in 4..=max_spokes {
         goal = Goal { rings, low: 1, high: 9, target: 5 * rings }
         stack = toy_of_decoys(edit rng, Recipe { ..usual(1), discs, spokes, goal })
-        most = max(most, sheets.extent_of(stack).sheets)
+        most = max(most, visitor_sheets.extent_of(stack).sheets)
       }
     }
   }

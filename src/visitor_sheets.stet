@@ -1,14 +1,12 @@
-// The pages to print.
+// The sheets of discs to cut out. They go to visitors, so they're drawn from handouts, and never
+// from a puzzle or a stock, which hold the answers.
 import markup
-import ./answer_sheet { how_to_set, how_to_uncover }
 import ./collate { Extent, Part }
 import ./drawing
 import ./frame { Contents, options_for, shared_sheet, whole_sheet }
 import ./handout { Handout }
-import ./key
 import ./layout { Place, Radius }
 import ./puzzle { Recipe }
-import ./stock { Stock }
 import ./svg
 import ./toy { Toy }
 
@@ -46,7 +44,7 @@ fn discs_to_cut(name: Str, handout: Handout, sheet: Int) -> Contents {
   }
 }
 
-pub fn disc_sheets(handout: Handout) -> List<Html> {
+pub fn for_toy(handout: Handout) -> List<Html> {
   claim 1 <= result.size <= handout.toy.discs.size
 
   List.filled_by(extent_of(handout.toy).sheets, sheet => {
@@ -59,22 +57,11 @@ fn part_of_stock(handouts: [Handout], part: Part) -> Contents {
   discs_to_cut("Puzzle {handout.recipe.seed}", handout, part.sheet)
 }
 
-// Returns the visitors' sheets, in the order that they're printed.
-pub fn stock_sheets(handouts: [Handout]) -> List<Html> {
+// Returns the sheets in the order that they're printed.
+pub fn for_stock(handouts: [Handout]) -> List<Html> {
   collate.cards_for(handouts.map(handout => extent_of(handout.toy))).map(card => match card {
     :whole(part) => whole_sheet(part_of_stock(handouts, part))
     :halves(upper, lower) =>
       shared_sheet(part_of_stock(handouts, upper), part_of_stock(handouts, lower))
   })
-}
-
-// So do these, which stand in for a stock's answer sheets.
-pub fn key_sheets(chosen: Stock) -> List<Html> {
-  groups = chosen.toys.chunks(key.rows_per_page).list()
-  List.filled_by(groups.size, page => whole_sheet(Contents {
-    title: "The answers: page {page + 1} of {groups.size}",
-    directions: [how_to_set, "{how_to_uncover} A puzzle's number is on its top disc."],
-    pictures: key.table_of(groups[page]),
-    options: "{options_for(chosen.recipe)} --count {chosen.toys.size}",
-  }))
 }
