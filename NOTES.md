@@ -43,7 +43,7 @@ None.
 - The base's rim has a red letter at the end of each spoke: A at the top as printed, then clockwise, without I and O. M, N, W and Z are underlined. The rim's words are smaller, black and farther out, and give the target.
 - A hint is in the size, color and lane of the rim's other words, and clear of them even on the smallest base. It's centered a quarter turn clockwise from A, whatever the answer is. Its letter is never underlined, since the words show which way up it is.
 - Each upper disc has one solid red arrow that points outward, clear of the number and the cuts. It's in the outermost ring's first cell of paper, counting clockwise from the top cell as printed.
-- The answer takes one sheet, however large the toy. Its pictures show the letters, the arrows and any hint, and its captions give each disc's number too.
+- A toy never takes more sheets than it has discs. Its answer takes one more, whose pictures show the letters, the arrows and any hint, and whose captions give each disc's number too.
 - Every footer gives the options that make its toy alone, including any `--hint`. The key's give those for the whole stock, with the first number that was tried as the seed.
 
 ### A stock

@@ -1,6 +1,6 @@
 #!/bin/sh
-# Makes the largest stock, fails to put one toy over it, and then replaces it. This takes about a
-# minute, so the gate leaves it out. Run it from the project's top, after `stet build`.
+# Makes the largest stock, fails to put one toy over it, and then replaces it. This takes one to
+# two minutes, so the gate leaves it out. Run it from the project's top, after `stet build`.
 set -eu
 program=${PROGRAM:-tmp/main}
 folder=$(mktemp -d)
